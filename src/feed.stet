@@ -1,0 +1,68 @@
+// What a site says about its feed as a whole, and the checked form in which that's kept.
+
+import url
+import ./values { InvalidField, Iri, XmlText }
+
+pub type PageSize = Int where it >= 1
+
+pub data Feed {
+  // An absolute URI that never changes, even if the feed moves, such as
+  // "tag:example.com,2027:news".
+  id: Text,
+  title: Text,
+  author: Text,
+  // Where the current page is served, such as "https://example.com/news/feed.xml". The archive
+  // pages go in the same folder.
+  url: Text,
+  subtitle: Text? = none,
+  // The web page that the feed stands for, as an absolute URL.
+  link: Text? = none,
+  // How many entries and removal notices an archive page holds. The current page holds fewer than
+  // twice as many.
+  page_size: PageSize = 25,
+}
+
+const file_name_bytes =
+  ascii_set_where(c => c is 'a'..='z' | 'A'..='Z' | '0'..='9' | '.' | '-' | '_')
+
+// A name that's the same in a URL and on a disk, and that can't lead out of a folder.
+pub type FileName = Text
+  where not it.is_empty() and not it.starts_with(".") and it.bytes.all(c => file_name_bytes.has(c))
+
+pub data Header {
+  id: Iri,
+  title: XmlText,
+  author: XmlText,
+  subtitle: XmlText? = none,
+  link: Iri? = none,
+  // The feed's URL, up to and including its last slash.
+  folder: Iri,
+  file_name: FileName,
+}
+
+pub fn header_of(feed: Feed) -> Header fails InvalidField {
+  (folder, file_name) = split_url(feed.url)
+    else fail InvalidField { field: "url", flaw: :not_file_url }
+
+  Header {
+    id: values.checked_iri("id", feed.id),
+    title: values.checked_text("title", feed.title),
+    author: values.checked_name("author", feed.author),
+    subtitle: feed.subtitle.map(subtitle => values.checked_text("subtitle", subtitle)),
+    link: feed.link.map(link => values.checked_iri("link", link)),
+    folder,
+    file_name,
+  }
+}
+
+// Pages link to each other by name, which only works if they're files in one folder.
+fn split_url(text: Str) -> (Iri, FileName)? {
+  parts = try url.parse(try url.repair(text))
+  scheme = try parts.normalized_scheme()
+  if scheme != "http" and scheme != "https" { return none }
+  if (try parts.raw_host).is_empty() or parts.path.is_empty() { return none }
+  if parts.query is not none or parts.fragment is not none { return none }
+
+  (folder, file_name) = text.cut_last('/')
+  (try Iri.of("{folder}/"), try FileName.of(try file_name))
+}
