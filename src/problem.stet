@@ -1,0 +1,25 @@
+// Why a run was refused.
+
+import ./values { InvalidField }
+
+pub type Problem =
+  | invalid_feed(InvalidField)
+  | invalid_entry(id: Text, invalid: InvalidField)
+  | duplicate_id(Text)
+  | damaged_record(reason: Text)
+  // The record was made for the feed with this id.
+  | other_feed(Text)
+  | time_out_of_range
+
+pub Problem is Shown {
+  fn text(self) -> Text {
+    match self {
+      :invalid_feed(invalid) => "the feed's {invalid}"
+      :invalid_entry(id, invalid) => "entry {id}: its {invalid}"
+      :duplicate_id(id) => "two entries have the id {id}"
+      :damaged_record(reason) => "the record can't be read: {reason}"
+      :other_feed(id) => "the record belongs to another feed, {id}"
+      :time_out_of_range => "the time of the run must be within the years 0 to 9999"
+    }
+  }
+}

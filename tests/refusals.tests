@@ -1,0 +1,52 @@
+import stablefeed { Entry, Feed, publish }
+import ./sample { minute, news, post }
+
+fn refusal(feed: Feed, entries: [Entry], previous: Str? = none, now: Moment = minute(20)) -> Text {
+  _ = publish(feed, entries, previous, now) catch problem { return "{problem}" }
+  "accepted"
+}
+
+fn saved() -> Text { publish(news(), [post(1)], none, minute(10)).record }
+
+test "a refusal says which input is wrong" {
+  expect refusal(Feed { ..news(), author: "" }, []) == "the feed's author can't be empty"
+  expect refusal(news(), [Entry { ..post(1), id: "12" }])
+    == "entry 12: its id must be an absolute URI"
+  expect refusal(news(), [post(1), post(2, "\u{1b}")])
+    == "entry urn:post:2: its title has a control character or another that XML forbids"
+}
+
+test "two entries can't share an id" {
+  expect refusal(news(), [post(1), post(2), post(1)]) == "two entries have the id urn:post:1"
+}
+
+test "another feed's record is refused" {
+  expect refusal(Feed { ..news(), id: "urn:status" }, [], saved())
+    == "the record belongs to another feed, urn:news"
+}
+
+test "a record that's cut short is refused, and doesn't start the feed again" {
+  record = saved()
+  for size in 0..record.size {
+    expect publish(news(), [], record[..size], minute(20)) fails :damaged_record(_)
+  }
+}
+
+test "a record that no run could have returned is refused" {
+  record = each(
+    "\{}",
+    saved().replace(`"updated":600`, `"updated":59`),
+    saved().replace(`"title":"Post"`, `"title":"\u0000"`),
+    saved().replace(`"feed.xml"`, `"../feed.xml"`),
+  )
+
+  expect publish(news(), [], record, minute(20)) fails :damaged_record(_)
+}
+
+test "a time that Atom can't write is refused" {
+  last_second = Moment.from_seconds(253_402_300_799)
+  expect publish(news(), [], none, last_second + 1s) fails :time_out_of_range
+
+  record = publish(news(), [], none, last_second).record
+  expect publish(news(), [post(1)], record, last_second) fails :time_out_of_range
+}
