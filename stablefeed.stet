@@ -20,12 +20,19 @@ pub type InvalidField = values.InvalidField
 pub type Flaw = values.Flaw
 
 // A file to serve from the folder of the feed's URL.
-pub data Document { name: Text, xml: Text }
+pub data Document {
+  name: Text,
+  xml: Text,
+  // A sealed page never changes, so it can be cached forever, and needn't be written if it exists.
+  is_sealed: Bool,
+}
 
 pub data Publication {
   // The text to pass to the next run. Save it before you write any document: the next run can then
   // return whatever a crash kept you from writing.
   record: Text,
+  // Every sealed page from the oldest, and then the current page. If they're written in this order,
+  // no reader meets a link to a page that isn't there yet.
   documents: List<Document>,
   // The ids of the entries that this run added or edited.
   changed: List<Text>,
@@ -43,12 +50,14 @@ pub fn publish(feed: Feed, entries: [Entry], previous: Str?, now: Moment) -> Pub
   at = Time.of(now.seconds()) else fail :time_out_of_range
 
   saved = previous else {
-    record = Record.first(header, wanted, at)
+    var record = Record.first(header, wanted, at)
+    record.seal(feed.page_size)
     return publication_of(record, record.history)
   }
 
   var record = json.decode_saved<Record>(saved) catch e { fail :damaged_record("{e}") }
   changes = record.update(header, wanted, at)
+  record.seal(feed.page_size)
   publication_of(record, changes)
 }
 
@@ -72,6 +81,13 @@ fn publication_of(record: Record, changes: [Change]) -> Publication {
     if change.content is none { removed.push(change.id) } else { changed.push(change.id) }
   }
 
-  current = Document { name: record.header.file_name, xml: record.current_page() }
-  Publication { record: json.encode(record), documents: [current], changed, removed }
+  var documents =
+    record.pages.map(page => Document { name: page.name, xml: page.xml, is_sealed: true })
+  documents.push(Document {
+    name: record.header.file_name,
+    xml: record.current_page(),
+    is_sealed: false,
+  })
+
+  Publication { record: json.encode(record), documents, changed, removed }
 }

@@ -1,7 +1,7 @@
-// Writes pages as Atom (RFC 4287), with removal notices (RFC 6721).
+// Writes pages as Atom (RFC 4287), with archive links (RFC 5005) and removal notices (RFC 6721).
 
 import ./entry { Content }
-import ./feed { Header }
+import ./feed { FileName, Header }
 import ./history { Change }
 import ./values { Time, format_time }
 
@@ -11,11 +11,32 @@ const opening = """
 
   """
 
-// The changes are oldest first, and the page shows the newest first.
-pub fn current_page(header: Header, updated: Time, changes: [Change]) -> Text {
+// The changes are oldest first, and the page shows the newest first. `previous` is the newest
+// archive page.
+pub fn current_page(header: Header, updated: Time, changes: [Change], previous: FileName?) -> Text {
   var out = Text(opening)
   write_header(edit out, header, updated)
   write_link(edit out, "self", "{header.folder}{header.file_name}")
+  if previous is some(name) {
+    write_link(edit out, "prev-archive", "{header.folder}{name}")
+  }
+
+  write_changes(edit out, changes)
+  out.add("</feed>\n")
+  out
+}
+
+// An archive page can never be mended, so its links are relative, and still work if the site moves.
+// For the same reason it has no link to the next archive page, which doesn't exist yet.
+pub fn archive_page(header: Header, name: Str, changes: [Change], previous: FileName?) -> Text {
+  require not changes.is_empty()
+
+  var out = Text(opening)
+  write_header(edit out, header, changes[changes.size - 1].at)
+  out.add("  <fh:archive xmlns:fh=\"http://purl.org/syndication/history/1.0\"/>\n")
+  write_link(edit out, "self", name)
+  write_link(edit out, "current", header.file_name)
+  if previous is some(older) { write_link(edit out, "prev-archive", older) }
   write_changes(edit out, changes)
   out.add("</feed>\n")
   out

@@ -29,7 +29,7 @@ test "a page has its header, then its removals, and then its entries from the ne
     Change { id: "urn:2", at: 61, content: full },
   ]
 
-  expect current_page(header(), 62, changes) == """
+  expect current_page(header(), 62, changes, "old.xml") == """
     <?xml version="1.0" encoding="utf-8"?>
     <feed xmlns="http://www.w3.org/2005/Atom" xmlns:at="http://purl.org/atompub/tombstones/1.0">
       <id>urn:news</id>
@@ -39,6 +39,7 @@ test "a page has its header, then its removals, and then its entries from the ne
       <author><name>Ann</name></author>
       <link rel="alternate" href="https://example.com/?a&amp;b"/>
       <link rel="self" href="https://example.com/news/feed.xml"/>
+      <link rel="prev-archive" href="https://example.com/news/old.xml"/>
       <at:deleted-entry ref="urn:a&amp;b" when="1970-01-01T00:00:02Z"/>
       <entry>
         <id>urn:2</id>
@@ -59,6 +60,27 @@ test "a page has its header, then its removals, and then its entries from the ne
         <updated>1970-01-01T00:00:01Z</updated>
         <content type="text"/>
       </entry>
+    </feed>
+
+    """
+}
+
+test "an archive page says that it's one, and has relative links" {
+  plain = Header { ..header(), subtitle: none, link: none }
+  changes = [Change { id: "urn:1", at: 1 }, Change { id: "urn:2", at: 2 }]
+  expect archive_page(plain, "new.xml", changes, "old.xml") == """
+    <?xml version="1.0" encoding="utf-8"?>
+    <feed xmlns="http://www.w3.org/2005/Atom" xmlns:at="http://purl.org/atompub/tombstones/1.0">
+      <id>urn:news</id>
+      <title>Q&amp;A</title>
+      <updated>1970-01-01T00:00:02Z</updated>
+      <author><name>Ann</name></author>
+      <fh:archive xmlns:fh="http://purl.org/syndication/history/1.0"/>
+      <link rel="self" href="new.xml"/>
+      <link rel="current" href="feed.xml"/>
+      <link rel="prev-archive" href="old.xml"/>
+      <at:deleted-entry ref="urn:2" when="1970-01-01T00:00:02Z"/>
+      <at:deleted-entry ref="urn:1" when="1970-01-01T00:00:01Z"/>
     </feed>
 
     """
@@ -86,7 +108,7 @@ test "no text can add markup to a page" (
     }
 
     filled = Header { ..header, title: filler, subtitle: filler, author: filler }
-    page = current_page(filled, 0, changes + [Change { id: "urn:1", at: 0, content }])
+    page = current_page(filled, 0, changes + [Change { id: "urn:1", at: 0, content }], none)
     page.bytes.filter(byte => byte == '<' or byte == '>')
   })
 

@@ -9,6 +9,8 @@ pub type Problem =
   | damaged_record(reason: Text)
   // The record was made for the feed with this id.
   | other_feed(Text)
+  // The feed's URL ends in the name of a sealed page.
+  | name_taken(Text)
   | time_out_of_range
 
 pub Problem is Shown {
@@ -19,6 +21,7 @@ pub Problem is Shown {
       :duplicate_id(id) => "two entries have the id {id}"
       :damaged_record(reason) => "the record can't be read: {reason}"
       :other_feed(id) => "the record belongs to another feed, {id}"
+      :name_taken(name) => "the feed's url ends in {name}, which is a sealed page"
       :time_out_of_range => "the time of the run must be within the years 0 to 9999"
     }
   }

@@ -1,0 +1,76 @@
+import stablefeed { Document, Entry, Feed, Publication, publish }
+import ./sample { minute, news, post }
+
+fn small() -> Feed { Feed { ..news(), page_size: 2 } }
+
+fn posts(count: Size) -> List<Entry> { List.filled_by(count, i => post(i + 1)) }
+
+fn first_run(count: Size) -> Publication { publish(small(), posts(count), none, minute(10)) }
+
+// The numbers of the posts on each page, as in "2 1 | 5 4 3". A removal has a minus sign.
+fn layout(run: Publication) -> Text { run.documents.map(numbers_on).join(" | ") }
+
+fn numbers_on(document: Document) -> Text {
+  var numbers = List<Text>()
+  for line in document.xml.lines() {
+    if line.cut_text("<id>urn:post:").1 is some(rest) { numbers.push(rest.cut('<').0) }
+    if line.cut_text(`ref="urn:post:`).1 is some(rest) { numbers.push("-{rest.cut('"').0}") }
+  }
+
+  numbers.join(" ")
+}
+
+test "older entries are sealed once that leaves a full current page" {
+  expect layout(first_run(0)) == ""
+  expect layout(first_run(3)) == "3 2 1"
+  expect layout(first_run(4)) == "2 1 | 4 3"
+  expect layout(first_run(7)) == "2 1 | 4 3 | 7 6 5"
+  expect first_run(7).documents.map(document => document.is_sealed) == [true, true, false]
+}
+
+test "a correction to a sealed entry goes on the current page" {
+  first = first_run(4)
+  run = publish(small(), [post(1, "Corrected")] + posts(4)[1..], first.record, minute(20))
+  expect layout(run) == "2 1 | 1 4 3" and run.documents[0] == first.documents[0]
+}
+
+test "a removal notice is sealed in its turn" {
+  gone = publish(small(), posts(4)[1..], first_run(4).record, minute(20))
+  expect layout(gone) == "2 1 | -1 4 3"
+  expect layout(publish(small(), posts(7)[1..], gone.record, minute(30)))
+    == "2 1 | 4 3 | -1 5 | 7 6"
+}
+
+test "sealed pages outlast a new title, address and page size" {
+  first = first_run(7)
+  moved = Feed { ..news(), title: "Latest", url: "https://example.org/all.atom", page_size: 1 }
+  run = publish(moved, posts(7), first.record, minute(20))
+  expect layout(run) == "2 1 | 4 3 | 5 | 6 | 7" and run.documents[..2] == first.documents[..2]
+  expect run.documents[2].xml.contains("\"prev-archive\" href=\"{first.documents[1].name}\"")
+  expect run.documents[3].name.starts_with("all-archive-4-")
+}
+
+test "the largest page size seals nothing" {
+  run = publish(Feed { ..news(), page_size: Int.max_value() }, posts(3), none, minute(10))
+  expect layout(run) == "3 2 1"
+}
+
+test "after a record is lost, no different page takes a sealed page's name" {
+  before = first_run(7)
+  after = publish(small(), [post(1, "Corrected")] + posts(7)[1..], none, minute(20))
+  expect after.documents[0].name != before.documents[0].name
+
+  // This one has the same entries as before, but links to a different page.
+  expect after.documents[1].name != before.documents[1].name
+}
+
+test "the current page can't take a sealed page's name" {
+  first = first_run(4)
+  feed = Feed { ..small(), url: "https://example.com/news/{first.documents[0].name}" }
+  expect publish(feed, posts(4), first.record, minute(20)) fails :name_taken(_)
+}
+
+test "a record whose pages don't fit its history is refused" {
+  record = first_run(7).record.replace(`"end":4`, each(`"end":8`, `"end":2`))
+  expect publish(small(), posts(7), record, minute(20)) fails :damaged_record(_)
+}
