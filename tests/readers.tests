@@ -1,0 +1,94 @@
+// Checks the rules from the outside, as a site is edited at random and readers come and go.
+
+import stablefeed { Entry, Feed, publish }
+import ./reader { Reader }
+import ./sample { minute, news, post }
+
+// There are few of each, so that steps often undo one another.
+type Number = Int where 0 <= it <= 6
+type Title = red | green | blue
+type Minute = Int where 0 <= it <= 9
+type SmallPage = Int where 1 <= it <= 3
+
+type Edit = write(Number, Title) | remove(Number) | resize(SmallPage) | move(Title)
+
+data Run { edits: List<Edit>, clock: Minute, is_read: Bool }
+
+data World {
+  feed: Feed = Feed { ..news(), page_size: 1 },
+  entries: Map<Text, Entry> = Map(),
+  record: Text? = none,
+  sealed: Map<Text, Text> = Map(),
+  // What a reader who had never been here found after the last run.
+  newcomer: Reader = Reader {},
+  subscriber: Reader = Reader {},
+}
+
+fn World.apply(edit self, change: Edit) {
+  match change {
+    :write(number, title) => @entries[post(number).id] = post(number, title.name)
+    :remove(number) => _ = @entries.swap_remove(post(number).id)
+    :resize(size) => @feed.page_size = size
+    :move(name) => @feed.url = "https://{name.name}.example/{name.name}/{name.name}.xml"
+  }
+}
+
+fn play(runs: [Run]) {
+  var world = World {}
+  for run in runs {
+    for change in run.edits { world.apply(change) }
+    output = publish(world.feed, world.entries.values(), world.record, minute(run.clock))
+    world.record = output.record
+
+    // Each sealed page comes back as it was. Only what this run returned is on the web.
+    sealed = Map.of(output.documents.filter(page => page.is_sealed), page => (page.name, page.xml))
+    expect world.sealed.all((name, xml) => sealed.get(name) == xml)
+    world.sealed = sealed
+    folder = world.feed.url.cut_last('/').0
+    web = Map.of(output.documents, page => ("{folder}/{page.name}", page.xml))
+
+    // Readers end up with just the site's entries, whether or not they've been here before.
+    titles = Map.of(world.entries.values(), entry => (entry.id, entry.title))
+    var newcomer = Reader {}
+    newcomer.catch_up(web, world.feed.url)
+    expect newcomer.titles() == titles and newcomer.archives.size == sealed.size
+    if run.is_read {
+      world.subscriber.catch_up(web, world.feed.url)
+      expect world.subscriber.entries == newcomer.entries
+    }
+
+    // A time moves forward if its entry changed, and otherwise stays.
+    for id, before in world.newcomer.entries {
+      after = newcomer.entries[id]
+      expect if after.title == before.title {
+        after == before
+      } else {
+        after.updated > before.updated
+      }
+    }
+
+    // The run says what it did.
+    earlier = world.newcomer.titles()
+    expect output.changed.sorted()
+      == titles.keys().filter(id => earlier.get(id) != titles[id]).sorted()
+    expect output.removed.sorted() == earlier.keys().filter(id => not titles.has(id)).sorted()
+    world.newcomer = newcomer
+
+    // Repeating it later changes nothing.
+    again = publish(world.feed, world.entries.values().reversed(), output.record, minute(99))
+    expect again.record == output.record and again.documents == output.documents
+  }
+}
+
+test "readers always catch up" (runs: List<Run>) {
+  set_time_limit(120s)
+  play(runs)
+}
+
+test "a reader catches up after a long time away" {
+  play(List.filled_by(60, i => Run {
+    edits: [:write(i % 7, Title.all[i % 3]), :remove(i * 3 % 5)],
+    clock: i % 10,
+    is_read: i == 3 or i == 59,
+  }))
+}
