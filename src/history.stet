@@ -13,7 +13,7 @@ pub fn differences(history: [Change], wanted: Map<Iri, Content>, at: Time) -> Li
 
   var changes = List<Change>()
   for id, position in positions {
-    content = wanted.get(id)
+    content: read Content? = wanted.get(id)
     if content != history[position].content { changes.push(Change { id, at, content }) }
   }
 

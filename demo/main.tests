@@ -1,0 +1,51 @@
+import sim
+import system { FakeDisk, FakeLog, FakeStdout }
+import tasks
+
+with Fs, Disk, FileInfo, FileControl = FakeDisk.new(),
+  Console = FakeStdout.new(),
+  Log = FakeLog.new()
+
+fn write_posts(numbers: [Int], title: Str) {
+  posts = numbers.map(number => Post { number, date: Moment.from_seconds(number), title, html: "" })
+  io.save("posts.json", json.encode(posts))
+}
+
+fn served(name: Str) -> Text? {
+  Fs.files.get("public/{name}").map(bytes => bytes.utf8_lossy())
+}
+
+// The archive pages that the links lead to, or none if one of them is missing.
+fn linked_pages() -> List<Text>? {
+  var pages = List<Text>(), xml = try served("feed.xml")
+  while xml.cut_text(`"prev-archive" href="`).1 is some(rest) {
+    xml = try served(rest.cut('"').0.trim_prefix("https://example.com/"))
+    pages.push(xml)
+  }
+
+  pages
+}
+
+test "crashes never break a link or lose a sealed page" {
+  write_posts([1, 2, 3, 4], "Draft")
+  expect main() == 0
+  oldest = linked_pages()?.last() else panic("the first run seals a page")
+
+  write_posts([2, 3, 4, 5], "Final")
+  always(
+    () => linked_pages()?.last() == oldest,
+    () => {
+      simulate(() => sim.with_crashes(() => {
+        _ = tasks.sleep(1m)  // Each try has a different time.
+        _ = main()
+      }))
+
+      Disk.restart(Sim.below(9))
+      expect main() == 0
+    },
+  )
+
+  // However many tries it took, the changes were published once, and no page was left stranded.
+  expect linked_pages()?.size == 2
+    and io.list_names("public").count(name => name.ends_with(".xml")) == 3
+}
