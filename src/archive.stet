@@ -33,8 +33,8 @@ pub fn seal(
 }
 
 // The extension stays last, since web servers choose a file's media type by it.
-fn with_suffix(file_name: Str, suffix: Str) -> FileName {
+fn with_suffix(file_name: FileName, suffix: FileName) -> FileName {
   (stem, rest) = file_name.cut_last('.')
   name = if rest is some(extension) { "{stem}{suffix}.{extension}" } else { file_name + suffix }
-  FileName.of(name) else panic("a suffix has only letters, digits and hyphens")
+  FileName.of(name) else panic("joining two plain names gives a plain name")
 }

@@ -7,17 +7,59 @@ import ./values { Iri, Time }
 // A version of an entry or, with no content, the notice of its removal.
 pub data Change { id: Iri, at: Time, content: Content? = none }
 
+// The last change to an entry, if it has ever been published.
+pub spec fn latest(history: [Change], id: Str) -> Change? {
+  history.last_where(change => change.id == id)
+}
+
+// An entry's content, unless it was removed or never published.
+pub spec fn shown(history: [Change], id: Str) -> Content? { (try latest(history, id)).content }
+
+spec fn has_id(changes: [Change], id: Str) -> Bool {
+  any change in changes { change.id == id }
+}
+
+// Readers go by time and not by position. If this holds, they pick each entry's last change, with
+// no tie to settle.
+pub spec fn latest_wins(history: [Change]) -> Bool {
+  every change in history {
+    latest(history, change.id) is some(last) and (change == last or change.at < last.at)
+  }
+}
+
 // Returns the changes that bring a history up to the wanted entries, in the order to publish them.
 pub fn differences(history: [Change], wanted: Map<Iri, Content>, at: Time) -> List<Change> {
+  claim every change in result {
+    change.at == at
+      and change.content == wanted.get(change.id)
+      and change.content != shown(history, change.id)
+  }
+
+  claim every id: Iri {
+    if shown(history, id) != wanted.get(id) { has_id(result, id) }
+  }
+
   positions = latest_positions(history)
 
   var changes = List<Change>()
   for id, position in positions {
+    invariant every done, last in positions {
+      _rest.has(done) or wanted.get(done) == history[last].content or has_id(changes, done)
+    }
+
     content: read Content? = wanted.get(id)
     if content != history[position].content { changes.push(Change { id, at, content }) }
   }
 
   for id, content in wanted {
+    invariant every done, last in positions {
+      wanted.get(done) == history[last].content or has_id(changes, done)
+    }
+
+    invariant every done, _ in wanted {
+      _rest.has(done) or positions.has(done) or has_id(changes, done)
+    }
+
     if not positions.has(id) { changes.push(Change { id, at, content }) }
   }
 
@@ -31,6 +73,11 @@ pub fn differences(history: [Change], wanted: Map<Iri, Content>, at: Time) -> Li
 // `sealed`, which are on sealed pages.
 pub fn extend(edit history: List<Change>, sealed: Size, fresh: [Change]) {
   require sealed <= history.size
+  claim history.size >= sealed and history[..sealed] == (old history)[..sealed]
+  claim every change in history { (old history).has(change) or fresh.has(change) }
+  claim every id: Iri {
+    latest(history, id) == (latest(fresh, id) else latest(old history, id))
+  }
 
   replaced = Set.of(fresh.map(change => change.id))
   var current = history.split_off(sealed)
@@ -40,6 +87,10 @@ pub fn extend(edit history: List<Change>, sealed: Size, fresh: [Change]) {
 }
 
 fn latest_positions(history: [Change]) -> Map<Iri, Size> {
+  claim every id: Iri {
+    result.get(id) == history.find_last_where(change => change.id == id)
+  }
+
   var positions = Map<Iri, Size>()
   for position, change in history { positions[change.id] = position }
   positions

@@ -5,7 +5,7 @@ import ./archive { Page }
 import ./atom
 import ./entry { Content }
 import ./feed { FileName, Header, PageSize }
-import ./history { Change, differences, extend }
+import ./history { Change, differences, extend, latest, latest_wins, shown }
 import ./problem { Problem }
 import ./values { Iri, Time }
 
@@ -26,6 +26,9 @@ pub Record is Json { is_saved = true }
 // Starts a feed. Its entries count as updated when they were published, so that a site's back
 // catalog doesn't all look new.
 pub fn Record.first(take header: Header, wanted: Map<Iri, Content>, now: Time) -> Record {
+  claim every id: Iri { shown(result.history, id) == wanted.get(id) }
+  claim latest_wins(result.history)
+
   var history = differences([], wanted, now)
   for edit change in history {
     if change.content is some(content) { change.at = min(content.published, now) }
@@ -41,6 +44,39 @@ pub fn Record.update(
   wanted: Map<Iri, Content>,
   now: Time,
 ) -> List<Change> fails Problem {
+  // The history ends with just the wanted entries, each under the id that it was given.
+  claim if succeeds {
+    every id: Iri { shown(@history, id) == wanted.get(id) }
+  }
+
+  // An entry's time stays if its content does, and otherwise passes every time before it.
+  claim if succeeds {
+    every id: Iri {
+      if shown(old @history, id) == wanted.get(id) {
+        latest(@history, id) == latest(old @history, id)
+      } else {
+        latest(@history, id) is some(change) and change.at > old @updated
+      }
+    }
+  }
+
+  claim if latest_wins(old @history) { latest_wins(@history) }
+
+  // Nothing that's sealed changes.
+  claim @pages == old @pages
+  claim @history[..@sealed_count()] == (old @history)[..@sealed_count()]
+
+  // Repeating a run changes nothing.
+  claim if old header == old @header
+      and every id: Iri { shown(old @history, id) == wanted.get(id) } {
+    self == old self
+  }
+
+  claim fails
+    == (old header.id != old @header.id
+      or old @updated == 253_402_300_799
+      or any page in old @pages { page.name == old header.file_name })
+
   // Another feed's record would have all of that feed's entries announced as removed.
   if header.id != @header.id { fail Problem.other_feed(@header.id) }
   if @pages.any(page => page.name == header.file_name) { fail Problem.name_taken(header.file_name) }
@@ -61,6 +97,11 @@ pub fn Record.update(
 // Seals the oldest changes for as long as that leaves a full page, since most readers only ever
 // fetch the current one.
 pub fn Record.seal(edit self, page_size: PageSize) {
+  claim @history == old @history and @header == old @header and @updated == old @updated
+  claim @pages.size >= old @pages.size and @pages[..old @pages.size] == old @pages
+  claim @history.size - @sealed_count() < 2 * page_size
+  claim @pages == old @pages or @history.size - @sealed_count() >= page_size
+
   while (@history.size - @sealed_count()) / 2 >= page_size {
     start = @sealed_count()
     end = start + page_size
