@@ -4,9 +4,10 @@
 pub module
 
 import json
+import ./src/archive { Page }
 import ./src/entry { Content, content_of }
 import ./src/feed { header_of }
-import ./src/history { Change }
+import ./src/history { Change, shown }
 import ./src/problem
 import ./src/record { Record }
 import ./src/values { Iri, Time }
@@ -45,6 +46,48 @@ pub data Publication {
 // returned, and is none only on a feed's first run.
 pub fn publish(feed: Feed, entries: [Entry], previous: Str?, now: Moment) -> Publication
     fails Problem {
+  // The record that's returned has the sealed pages that are.
+  claim if succeeds {
+    any record: Record {
+      json.spells(result.record, record) and has_pages(result.documents, record.pages)
+    }
+  }
+
+  // Those of the previous record come back as they were.
+  claim if succeeds and previous is some(saved) {
+    every record: Record {
+      if json.spells(saved, record) { starts_with_pages(result.documents, record.pages) }
+    }
+  }
+
+  (record, changes) = next_record(feed, entries, previous, now)
+  publication_of(record, changes)
+}
+
+fn next_record(feed: Feed, entries: [Entry], previous: Str?, now: Moment) -> (Record, List<Change>)
+    fails Problem {
+  // The new record shows each entry as it was given, and no others.
+  claim if succeeds {
+    every entry in entries {
+      content_of(entry) returns content and shown(result.0.history, entry.id) == content
+    }
+  }
+
+  claim if succeeds {
+    every id: Iri {
+      shown(result.0.history, id) is none or any entry in entries { entry.id == id }
+    }
+  }
+
+  claim if succeeds and previous is some(saved) {
+    every record: Record {
+      if json.spells(saved, record) {
+        record.pages.size <= result.0.pages.size
+          and result.0.pages[..record.pages.size] == record.pages
+      }
+    }
+  }
+
   header = header_of(feed) catch invalid { fail :invalid_feed(invalid) }
   wanted = contents_by_id(entries)
   at = Time.of(now.seconds()) else fail :time_out_of_range
@@ -52,16 +95,28 @@ pub fn publish(feed: Feed, entries: [Entry], previous: Str?, now: Moment) -> Pub
   saved = previous else {
     var record = Record.first(header, wanted, at)
     record.seal(feed.page_size)
-    return publication_of(record, record.history)
+    return (record, record.history)
   }
 
   var record = json.decode_saved<Record>(saved) catch e { fail :damaged_record("{e}") }
   changes = record.update(header, wanted, at)
   record.seal(feed.page_size)
-  publication_of(record, changes)
+  (record, changes)
 }
 
 fn contents_by_id(entries: [Entry]) -> Map<Iri, Content> fails Problem {
+  claim if succeeds {
+    every entry in entries {
+      content_of(entry) returns content and result.get(entry.id) == content
+    }
+  }
+
+  claim if succeeds {
+    every id, _ in result {
+      any entry in entries { entry.id == id }
+    }
+  }
+
   var contents = Map<Iri, Content>()
   for entry in entries {
     (id, content) = (values.checked_iri("id", entry.id), content_of(entry)) catch invalid {
@@ -76,6 +131,9 @@ fn contents_by_id(entries: [Entry]) -> Map<Iri, Content> fails Problem {
 }
 
 fn publication_of(record: Record, changes: [Change]) -> Publication {
+  claim json.spells(result.record, record)
+  claim has_pages(result.documents, record.pages)
+
   var changed = List<Text>(), removed = List<Text>()
   for change in changes {
     if change.content is none { removed.push(change.id) } else { changed.push(change.id) }
@@ -90,4 +148,17 @@ fn publication_of(record: Record, changes: [Change]) -> Publication {
   })
 
   Publication { record: json.encode(record), documents, changed, removed }
+}
+
+spec fn starts_with_pages(documents: [Document], pages: [Page]) -> Bool {
+  documents.size > pages.size and every i, page in pages {
+    documents[i] == Document { name: page.name, xml: page.xml, is_sealed: true }
+  }
+}
+
+// The documents are these sealed pages, and then one that isn't sealed.
+spec fn has_pages(documents: [Document], pages: [Page]) -> Bool {
+  starts_with_pages(documents, pages)
+    and documents.size == pages.size + 1
+    and not documents[pages.size].is_sealed
 }

@@ -26,6 +26,8 @@ pub fn seal(
   previous: FileName?,
 ) -> Page {
   require not changes.is_empty()
+  claim result.end == end
+    and result.xml == atom.archive_page(header, result.name, changes, previous)
 
   hash = sha256.sha256(atom.archive_page(header, "", changes, previous))
   name = with_suffix(header.file_name, "-archive-{number}-{codec.hex(hash[..8])}")

@@ -18,7 +18,7 @@ pub type Record {
   pub readonly pages: List<Page> = [],
 }
   claim every change in @history { change.at <= @updated }
-  claim every page in @pages { page.end <= @history.size }
+  claim every page in @pages { 0 < page.end <= @history.size }
   claim every i in 1..@pages.size { @pages[i - 1].end < @pages[i].end }
 
 pub Record is Json { is_saved = true }
@@ -102,7 +102,16 @@ pub fn Record.seal(edit self, page_size: PageSize) {
   claim @history.size - @sealed_count() < 2 * page_size
   claim @pages == old @pages or @history.size - @sealed_count() >= page_size
 
+  // Each new page has the changes that follow the page before it, and links to that page.
+  claim every i in old @pages.size..@pages.size {
+    @pages[i].xml == atom.archive_page(@header, @pages[i].name, @changes_on(i), @name_before(i))
+  }
+
   while (@history.size - @sealed_count()) / 2 >= page_size {
+    invariant every i in old @pages.size..@pages.size {
+      @pages[i].xml == atom.archive_page(@header, @pages[i].name, @changes_on(i), @name_before(i))
+    }
+
     start = @sealed_count()
     end = start + page_size
     page = archive.seal(@header, @pages.size + 1, @history[start..end], end, @newest_page_name())
@@ -118,3 +127,9 @@ pub fn Record.current_page(self) -> Text {
 pub fn Record.sealed_count(self) -> Size { @pages.last()?.end else 0 }
 
 fn Record.newest_page_name(self) -> FileName? { @pages.last()?.name }
+
+spec fn Record.changes_on(self, page: Int) -> [Change] {
+  @history[(@pages.get(page - 1)?.end else 0)..@pages[page].end]
+}
+
+spec fn Record.name_before(self, page: Int) -> FileName? { @pages.get(page - 1)?.name }
