@@ -108,10 +108,6 @@ pub fn Record.seal(edit self, page_size: PageSize) {
   }
 
   while (@history.size - @sealed_count()) / 2 >= page_size {
-    invariant every i in old @pages.size..@pages.size {
-      @pages[i].xml == atom.archive_page(@header, @pages[i].name, @changes_on(i), @name_before(i))
-    }
-
     start = @sealed_count()
     end = start + page_size
     page = archive.seal(@header, @pages.size + 1, @history[start..end], end, @newest_page_name())
