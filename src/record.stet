@@ -108,6 +108,8 @@ pub fn Record.seal(edit self, page_size: PageSize) {
   }
 
   while (@history.size - @sealed_count()) / 2 >= page_size {
+    decreases @history.size - @sealed_count()
+
     start = @sealed_count()
     end = start + page_size
     page = archive.seal(@header, @pages.size + 1, @history[start..end], end, @newest_page_name())
