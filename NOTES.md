@@ -13,3 +13,19 @@
 5. A reader who has seen an entry learns that it was removed, however long they've been away.
 6. Every document is well-formed Atom, and nothing that I write in an entry can break out of it.
 7. Running again with the same input changes nothing, so a run that was cut short is safe to repeat.
+
+## Other rules
+- Content is every field of an entry but its id. Line-end style, the order or repetition of categories, and fractions of a second aren't changes. The order of authors is.
+- Ids are compared as they're spelled, as Atom requires.
+- On a feed's first run, an entry's updated time is its published time, or the time of the run if that's earlier. After that, whatever a run changes gets the time of the run, even a backdated entry.
+- If the clock hasn't passed the feed's last updated time, a run uses that time plus one second. So after a run whose clock was far ahead, times stay ahead until the clock catches up.
+- The feed's own updated time moves when an entry or the feed's description changes, but not for a new page size. An archive page's is that of its newest entry or notice.
+- A page has its removal notices first, and then its entries from the most recently updated. Those of one run go by published time, and then by id.
+- A new version replaces one that's still on the current page, so no page has an id twice.
+- A removal always gets a notice, which takes a place on a page and is sealed like an entry.
+- A run with more changes than the current page holds seals the rest at once, removals first. Only readers who follow the archive links see those.
+- The feed's URL is http or https, with no query or fragment. It ends in a file name of letters, digits, dots, hyphens and underscores, which doesn't begin with a dot and isn't a sealed page's.
+- A feed may change anything but its id. Sealed pages keep their old title, author and names. Their links are relative, so they survive a move to a new host or folder. If the file name changes, their links to the current page need a redirect from the old one.
+- An archive page has no link to the next one, since adding that would change it.
+- A character that XML forbids, such as an escape code, is refused and not dropped. So are an empty author or category, and a time outside the years 0 to 9999.
+- Titles and summaries are plain text. An HTML body is passed on as it is, and its relative links are based on the entry's link. An entry with neither a link nor a body gets empty content.
