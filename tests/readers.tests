@@ -1,16 +1,34 @@
 // Checks the rules from the outside, as a site is edited at random and readers come and go.
 
 import stablefeed { Entry, Feed, publish }
+import ./page { read_page }
 import ./reader { Reader }
 import ./sample { minute, news, post }
 
 // There are few of each, so that steps often undo one another.
 type Number = Int where 0 <= it <= 6
-type Title = red | green | blue
+type Color = red | green | blue
+
+type Version =
+  | original
+  | title
+  | published
+  | link
+  | summary
+  | body
+  | body_kind
+  | authors
+  | categories
+
 type Minute = Int where 0 <= it <= 9
 type SmallPage = Int where 1 <= it <= 3
 
-type Edit = write(Number, Title) | remove(Number) | resize(SmallPage) | move(Title)
+type Edit =
+  | write(Number, Version)
+  | remove(Number)
+  | resize(SmallPage)
+  | move(Color)
+  | rename(Color)
 
 data Run { edits: List<Edit>, clock: Minute, is_read: Bool }
 
@@ -24,12 +42,31 @@ data World {
   subscriber: Reader = Reader {},
 }
 
+// Each version differs from the original in one field.
+fn draft(number: Number, version: Version = :original) -> Entry {
+  var entry = Entry { ..post(number), id: "urn:q&a:{number}", body: :text("<p>") }
+  match version {
+    :original => {}
+    :title => entry.title = "Q&A"
+    :published => entry.published = minute(number + 4)
+    :link => entry.link = "https://example.com/?q&a"
+    :summary => entry.summary = "1 < 2"
+    :body => entry.body = :text("<br>")
+    :body_kind => entry.body = :html("<p>")
+    :authors => entry.authors = ["Cy", "Bo"]
+    :categories => entry.categories = ["\"new\""]
+  }
+
+  entry
+}
+
 fn World.apply(edit self, change: Edit) {
   match change {
-    :write(number, title) => @entries[post(number).id] = post(number, title.name)
-    :remove(number) => _ = @entries.swap_remove(post(number).id)
+    :write(number, version) => @entries[draft(number).id] = draft(number, version)
+    :remove(number) => _ = @entries.swap_remove(draft(number).id)
     :resize(size) => @feed.page_size = size
     :move(name) => @feed.url = "https://{name.name}.example/{name.name}/{name.name}.xml"
+    :rename(name) => @feed.title = name.name
   }
 }
 
@@ -47,11 +84,15 @@ fn play(runs: [Run]) {
     folder = world.feed.url.cut_last('/').0
     web = Map.of(output.documents, page => ("{folder}/{page.name}", page.xml))
 
+    // The current page describes the feed as it is now.
+    current = read_page(web[world.feed.url])
+    expect Feed { ..current.feed, page_size: world.feed.page_size } == world.feed
+    expect current.items.size < 2 * world.feed.page_size
+
     // Readers end up with just the site's entries, whether or not they've been here before.
-    titles = Map.of(world.entries.values(), entry => (entry.id, entry.title))
     var newcomer = Reader {}
     newcomer.catch_up(web, world.feed.url)
-    expect newcomer.titles() == titles and newcomer.archives.size == sealed.size
+    expect newcomer.surviving() == world.entries and newcomer.archives.size == sealed.size
     if run.is_read {
       world.subscriber.catch_up(web, world.feed.url)
       expect world.subscriber.entries == newcomer.entries
@@ -60,7 +101,7 @@ fn play(runs: [Run]) {
     // A time moves forward if its entry changed, and otherwise stays.
     for id, before in world.newcomer.entries {
       after = newcomer.entries[id]
-      expect if after.title == before.title {
+      expect if after.entry == before.entry {
         after == before
       } else {
         after.updated > before.updated
@@ -68,10 +109,11 @@ fn play(runs: [Run]) {
     }
 
     // The run says what it did.
-    earlier = world.newcomer.titles()
+    earlier = world.newcomer.surviving()
     expect output.changed.sorted()
-      == titles.keys().filter(id => earlier.get(id) != titles[id]).sorted()
-    expect output.removed.sorted() == earlier.keys().filter(id => not titles.has(id)).sorted()
+      == world.entries.keys().filter(id => earlier.get(id) != world.entries[id]).sorted()
+    expect output.removed.sorted()
+      == earlier.keys().filter(id => not world.entries.has(id)).sorted()
     world.newcomer = newcomer
 
     // Repeating it later changes nothing.
@@ -87,7 +129,7 @@ test "readers always catch up" (runs: List<Run>) {
 
 test "a reader catches up after a long time away" {
   play(List.filled_by(60, i => Run {
-    edits: [:write(i % 7, Title.all[i % 3]), :remove(i * 3 % 5)],
+    edits: [:write(i % 7, Version.all[i % 9]), :remove(i * 3 % 5)],
     clock: i % 10,
     is_read: i == 3 or i == 59,
   }))
