@@ -98,7 +98,7 @@ fn next_record(feed: Feed, entries: [Entry], previous: Str?, now: Moment) -> (Re
     return (record, record.history)
   }
 
-  var record = json.decode_saved<Record>(saved) catch e { fail :damaged_record("{e}") }
+  var record = Record.read(saved)
   changes = record.update(header, wanted, at)
   record.seal(feed.page_size)
   (record, changes)

@@ -27,6 +27,21 @@ pub spec fn latest_wins(history: [Change]) -> Bool {
   }
 }
 
+// Returns an id whose last change readers wouldn't pick, if there is one.
+pub fn misordered_id(history: [Change]) -> Iri? {
+  claim (result is none) == latest_wins(history)
+
+  positions = latest_positions(history)
+  for position, change in history {
+    last = positions[change.id]
+    if position != last and change.at >= history[last].at and change != history[last] {
+      return change.id
+    }
+  }
+
+  none
+}
+
 // Returns the changes that bring a history up to the wanted entries, in the order to publish them.
 pub fn differences(history: [Change], wanted: Map<Iri, Content>, at: Time) -> List<Change> {
   claim every change in result {

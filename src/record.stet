@@ -5,7 +5,7 @@ import ./archive { Page }
 import ./atom
 import ./entry { Content }
 import ./feed { FileName, Header, PageSize }
-import ./history { Change, differences, extend, latest, latest_wins, shown }
+import ./history { Change, differences, extend, latest, latest_wins, misordered_id, shown }
 import ./problem { Problem }
 import ./values { Iri, Time }
 
@@ -22,6 +22,18 @@ pub type Record {
   claim every i in 1..@pages.size { @pages[i - 1].end < @pages[i].end }
 
 pub Record is Json { is_saved = true }
+
+// Reads the record that an earlier run returned.
+pub fn Record.read(saved: Str) -> Record fails Problem {
+  claim if succeeds { latest_wins(result.history) }
+
+  record = json.decode_saved<Record>(saved) catch e { fail Problem.damaged_record("{e}") }
+  if misordered_id(record.history) is some(id) {
+    fail Problem.damaged_record("the last change to {id} doesn't have the latest time")
+  }
+
+  record
+}
 
 // Starts a feed. Its entries count as updated when they were published, so that a site's back
 // catalog doesn't all look new.
