@@ -1,6 +1,7 @@
 // Writes pages as Atom (RFC 4287), with archive links (RFC 5005) and removal notices (RFC 6721).
 
 import ./entry { Content }
+import ./escaping { escape, quote }
 import ./feed { FileName, Header }
 import ./history { Change }
 import ./values { Time, format_time }
@@ -100,14 +101,4 @@ fn write_body(edit out: Text, content: Content) {
   // Relative links in the body then lead where they do on the entry's own page.
   if body.kind is :html and content.link is some(link) { out.add(" xml:base={quote(link)}") }
   out.add(">{escape(body.text)}</content>\n")
-}
-
-fn escape(text: Str) -> Text {
-  text.replace("&", "&amp;").replace("<", "&lt;").replace(">", "&gt;")
-}
-
-// Returns an attribute's value in its quotes. A parser would read a bare tab or line feed there as
-// a space.
-fn quote(text: Str) -> Text {
-  "\"{escape(text).replace("\"", "&quot;").replace("\t", "&#9;").replace("\n", "&#10;")}\""
 }

@@ -1,0 +1,139 @@
+// Escapes text for XML, and proves that a parser gets the same text back.
+
+// Returns text to put between two tags.
+pub fn escape(text: Str) -> Text {
+  claim result == escaped(text)
+
+  proof replace_swaps(text, '&', "&amp;")
+  proof replace_swaps(swapped(text, '&', "&amp;"), '<', "&lt;")
+  proof replace_swaps(swapped(swapped(text, '&', "&amp;"), '<', "&lt;"), '>', "&gt;")
+  proof escapes_once(text)
+  text.replace("&", "&amp;").replace("<", "&lt;").replace(">", "&gt;")
+}
+
+// Returns an attribute's value in its quotes. A parser would read a bare tab or line feed there as
+// a space.
+pub fn quote(text: Str) -> Text {
+  claim result == "\"" + escaped_value(text) + "\""
+
+  proof replace_swaps(escaped(text), '"', "&quot;")
+  proof replace_swaps(swapped(escaped(text), '"', "&quot;"), '\t', "&#9;")
+  proof replace_swaps(swapped(swapped(escaped(text), '"', "&quot;"), '\t', "&#9;"), '\n', "&#10;")
+  proof escapes_once(text)
+  "\"{escape(text).replace("\"", "&quot;").replace("\t", "&#9;").replace("\n", "&#10;")}\""
+}
+
+pub spec fn escaped(text: [u8]) -> [u8] { text.flat_map(byte => in_text(byte)) }
+
+pub spec fn escaped_value(text: [u8]) -> [u8] { text.flat_map(byte => in_value(byte)) }
+
+spec fn in_text(byte: u8) -> [u8] {
+  match byte {
+    '&' => "&amp;".bytes
+    '<' => "&lt;".bytes
+    '>' => "&gt;".bytes
+    else => [byte]
+  }
+}
+
+spec fn in_value(byte: u8) -> [u8] {
+  match byte {
+    '"' => "&quot;".bytes
+    '\t' => "&#9;".bytes
+    '\n' => "&#10;".bytes
+    else => in_text(byte)
+  }
+}
+
+// What a parser reads, or none if an ampersand doesn't begin a reference.
+spec fn unescaped(xml: [u8]) -> [u8]? {
+  decreases xml.size
+
+  if xml.is_empty() { return [] }
+  (byte, size) = try first_character(xml)
+  [byte] + try unescaped(xml[size..])
+}
+
+spec fn first_character(xml: [u8]) -> (u8, Int)? {
+  claim if result is some((_, size)) { 1 <= size <= xml.size }
+
+  first = try xml.first()
+  if first != '&' { return (first, 1) }
+  if xml.starts_with("&amp;") { return ('&', 5) }
+  if xml.starts_with("&lt;") { return ('<', 4) }
+  if xml.starts_with("&gt;") { return ('>', 4) }
+  if xml.starts_with("&quot;") { return ('"', 6) }
+  if xml.starts_with("&#9;") { return ('\t', 4) }
+  if xml.starts_with("&#10;") { return ('\n', 5) }
+  none
+}
+
+// No text can open or close a tag, and a parser reads back just what was escaped.
+pub proof fn text_reads_back(text: [u8]) {
+  claim every byte in escaped(text) { byte != '<' and byte != '>' }
+  claim unescaped(escaped(text)) == text
+
+  if not text.is_empty() {
+    text_reads_back(text[1..])
+    prove escaped(text) == in_text(text[0]) + escaped(text[1..])
+    prove first_character(in_text(text[0]) + escaped(text[1..])) == (text[0], in_text(text[0]).size)
+  }
+}
+
+// The same holds of an attribute's value, which also can't end its quotes or lose its white space.
+pub proof fn value_reads_back(text: [u8]) {
+  claim every byte in escaped_value(text) { byte is not '<' | '>' | '"' | '\t' | '\n' }
+  claim unescaped(escaped_value(text)) == text
+
+  if not text.is_empty() {
+    value_reads_back(text[1..])
+    prove escaped_value(text) == in_value(text[0]) + escaped_value(text[1..])
+    prove first_character(in_value(text[0]) + escaped_value(text[1..]))
+      == (text[0], in_value(text[0]).size)
+  }
+}
+
+// What `replace` does when it looks for one byte.
+spec fn swapped(text: [u8], special: u8, reference: [u8]) -> [u8] {
+  text.flat_map(byte => if byte == special { reference } else { [byte] })
+}
+
+proof fn replace_swaps(text: [u8], special: u8, reference: [u8]) {
+  decreases text.size
+  claim text.replace([special], reference) == swapped(text, special, reference)
+
+  if text.find_bytes([special]) is some(at) { replace_swaps(text[at + 1..], special, reference) }
+}
+
+spec fn text_swaps(text: [u8]) -> [u8] {
+  swapped(swapped(swapped(text, '&', "&amp;"), '<', "&lt;"), '>', "&gt;")
+}
+
+spec fn value_swaps(text: [u8]) -> [u8] {
+  swapped(swapped(swapped(text, '"', "&quot;"), '\t', "&#9;"), '\n', "&#10;")
+}
+
+// No replacement touches what an earlier one wrote, so together they escape each byte once.
+proof fn escapes_once(text: [u8]) {
+  claim text_swaps(text) == escaped(text)
+  claim value_swaps(escaped(text)) == escaped_value(text)
+
+  if text.first() is some(byte) {
+    rest = text[1..]
+    escapes_once(rest)
+    prove text == [byte] + rest
+    swaps_join([byte], rest)
+    swaps_join(in_text(byte), escaped(rest))
+    swaps_one(byte)
+  }
+}
+
+proof fn swaps_join(left: [u8], right: [u8]) {
+  claim text_swaps(left + right) == text_swaps(left) + text_swaps(right)
+  claim value_swaps(left + right) == value_swaps(left) + value_swaps(right)
+}
+
+proof fn swaps_one(byte: u8) {
+  claim text_swaps([byte]) == in_text(byte)
+  claim value_swaps(in_text(byte)) == in_value(byte)
+}
