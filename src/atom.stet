@@ -4,7 +4,8 @@ import ./entry { Content }
 import ./escaping { escape, quote }
 import ./feed { FileName, Header }
 import ./history { Change }
-import ./values { Time, format_time }
+import ./markup
+import ./values { Time, XmlText, format_time }
 
 const opening = """
   <?xml version="1.0" encoding="utf-8"?>
@@ -15,6 +16,8 @@ const opening = """
 // The changes are oldest first, and the page shows the newest first. `previous` is the newest
 // archive page.
 pub fn current_page(header: Header, updated: Time, changes: [Change], previous: FileName?) -> Text {
+  claim result == markup.current_page(header, updated, changes, previous)
+
   var out = Text(opening)
   write_header(edit out, header, updated)
   write_link(edit out, "self", "{header.folder}{header.file_name}")
@@ -31,6 +34,7 @@ pub fn current_page(header: Header, updated: Time, changes: [Change], previous: 
 // For the same reason it has no link to the next archive page, which doesn't exist yet.
 pub fn archive_page(header: Header, name: Str, changes: [Change], previous: FileName?) -> Text {
   require not changes.is_empty()
+  claim result == markup.archive_page(header, name, changes, previous)
 
   var out = Text(opening)
   write_header(edit out, header, changes[changes.size - 1].at)
@@ -44,6 +48,8 @@ pub fn archive_page(header: Header, name: Str, changes: [Change], previous: File
 }
 
 fn write_header(edit out: Text, header: Header, updated: Time) {
+  claim out == old out + markup.description(header, updated)
+
   out.add("  <id>{escape(header.id)}</id>\n")
   out.add("  <title>{escape(header.title)}</title>\n")
   if header.subtitle is some(subtitle) { out.add("  <subtitle>{escape(subtitle)}</subtitle>\n") }
@@ -53,23 +59,33 @@ fn write_header(edit out: Text, header: Header, updated: Time) {
 }
 
 fn write_link(edit out: Text, relation: Str, address: Str) {
+  claim out == old out + markup.link("  ", relation, address)
+
   out.add("  <link rel={quote(relation)} href={quote(address)}/>\n")
 }
 
 fn write_changes(edit out: Text, changes: [Change]) {
+  claim out == old out + markup.items(changes)
+
   // Atom's schema has every other element come before the entries.
-  for change in reverse changes {
+  for at, change in reverse changes {
+    invariant out == old out + markup.notices(changes[at..])
+
     if change.content is none {
       out.add("  <at:deleted-entry ref={quote(change.id)} when={quote(format_time(change.at))}/>\n")
     }
   }
 
-  for change in reverse changes {
+  for at, change in reverse changes {
+    invariant out == old out + markup.notices(changes) + markup.versions(changes[at..])
+
     if change.content is some(content) { write_entry(edit out, change.id, change.at, content) }
   }
 }
 
 fn write_entry(edit out: Text, id: Str, updated: Time, content: Content) {
+  claim out == old out + markup.entry(id, updated, content)
+
   out.add("  <entry>\n")
   out.add("    <id>{escape(id)}</id>\n")
   out.add("    <title>{escape(content.title)}</title>\n")
@@ -79,17 +95,30 @@ fn write_entry(edit out: Text, id: Str, updated: Time, content: Content) {
     out.add("    <link rel=\"alternate\" href={quote(link)}/>\n")
   }
 
-  for name in content.authors {
-    out.add("    <author><name>{escape(name)}</name></author>\n")
-  }
-
-  for name in content.categories { out.add("    <category term={quote(name)}/>\n") }
+  write_authors(edit out, content.authors)
+  write_categories(edit out, content.categories)
   if content.summary is some(summary) { out.add("    <summary>{escape(summary)}</summary>\n") }
   write_body(edit out, content)
   out.add("  </entry>\n")
 }
 
+fn write_authors(edit out: Text, names: [XmlText]) {
+  claim out == old out + markup.authors(names)
+
+  for name in names {
+    out.add("    <author><name>{escape(name)}</name></author>\n")
+  }
+}
+
+fn write_categories(edit out: Text, names: [XmlText]) {
+  claim out == old out + markup.categories(names)
+
+  for name in names { out.add("    <category term={quote(name)}/>\n") }
+}
+
 fn write_body(edit out: Text, content: Content) {
+  claim out == old out + markup.body(content)
+
   body = content.body else {
     // Atom requires content of an entry that has no link.
     if content.link is none { out.add("    <content type=\"text\"/>\n") }
