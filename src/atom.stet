@@ -38,13 +38,43 @@ pub fn archive_page(header: Header, name: Str, changes: [Change], previous: File
 
   var out = Text(opening)
   write_header(edit out, header, changes[changes.size - 1].at)
-  out.add("  <fh:archive xmlns:fh=\"http://purl.org/syndication/history/1.0\"/>\n")
-  write_link(edit out, "self", name)
+  out.add(archive_label(name))
   write_link(edit out, "current", header.file_name)
   if previous is some(older) { write_link(edit out, "prev-archive", older) }
   write_changes(edit out, changes)
   out.add("</feed>\n")
   out
+}
+
+// The only part of an archive page that depends on its name.
+pub fn archive_label(name: Str) -> Text {
+  claim result == markup.archive_label(name)
+
+  var out = "  <fh:archive xmlns:fh=\"http://purl.org/syndication/history/1.0\"/>\n"
+  write_link(edit out, "self", name)
+  out
+}
+
+// These two search pages that an earlier version of this package may have sealed. So if the writer
+// changes, they still have to find what it wrote before.
+pub fn has_newest(xml: Str, change: Change) -> Bool {
+  claim result == markup.has_newest(xml, change)
+
+  mention = if change.content is none {
+    " ref={quote(change.id)}"
+  } else {
+    "    <id>{escape(change.id)}</id>"
+  }
+
+  xml.contains("<updated>{format_time(change.at)}</updated>") and xml.contains(mention)
+}
+
+pub fn links_back(xml: Str, previous: FileName?) -> Bool {
+  claim result == markup.links_back(xml, previous)
+
+  var link = ""
+  write_link(edit link, "prev-archive", previous else return true)
+  xml.contains(link)
 }
 
 fn write_header(edit out: Text, header: Header, updated: Time) {

@@ -1,6 +1,8 @@
 // What each page has to be, for the claims of atom.stet. Nothing here is built. Every value reaches
 // a page by way of `element` or `attribute`, which escape it, and every tag comes with its end.
 
+part proofs/markup
+
 import ./entry { Content }
 import ./escaping { escaped, escaped_value }
 import ./feed { FileName, Header }
@@ -26,18 +28,30 @@ pub spec fn archive_page(
   previous: FileName?,
 ) -> [u8] {
   opening(header, changes.last()?.at else 0)
-    + line("  ", empty("fh:archive", ` xmlns:fh="http://purl.org/syndication/history/1.0"`))
-    + link("  ", "self", name)
-    + link("  ", "current", header.file_name)
-    + (if previous is some(older) { link("  ", "prev-archive", older) } else { [] })
+    + archive_label(name)
+    + archive_links(header, previous)
     + closing(changes)
 }
 
+// Says that a page is an archive, and which one.
+pub spec fn archive_label(name: [u8]) -> [u8] {
+  line("  ", empty("fh:archive", ` xmlns:fh="http://purl.org/syndication/history/1.0"`))
+    + link("  ", "self", name)
+}
+
+pub spec fn archive_links(header: Header, previous: FileName?) -> [u8] {
+  link("  ", "current", header.file_name)
+    + (if previous is some(older) { link("  ", "prev-archive", older) } else { [] })
+}
+
 pub spec fn opening(header: Header, updated: Time) -> [u8] {
+  prolog() + description(header, updated)
+}
+
+spec fn prolog() -> [u8] {
   line("", `<?xml version="1.0" encoding="utf-8"?>`)
     + `<feed xmlns="http://www.w3.org/2005/Atom"`
     + line("", ` xmlns:at="http://purl.org/atompub/tombstones/1.0">`)
-    + description(header, updated)
 }
 
 pub spec fn closing(changes: [Change]) -> [u8] { items(changes) + line("", "</feed>") }
@@ -132,3 +146,26 @@ spec fn attribute(name: [u8], value: [u8]) -> [u8] {
 }
 
 spec fn line(indent: [u8], markup: [u8]) -> [u8] { indent + markup + "\n" }
+
+// A page has this change's entry or notice, and is dated by it.
+pub spec fn has_newest(xml: [u8], change: Change) -> Bool {
+  has_part(xml, date("updated", change.at)) and has_part(xml, mention(change))
+}
+
+pub spec fn mention(change: Change) -> [u8] {
+  if change.content is none {
+    attribute("ref", change.id)
+  } else {
+    "    " + element("id", change.id)
+  }
+}
+
+// An archive page links to the one before it, if there is one.
+pub spec fn links_back(xml: [u8], previous: FileName?) -> Bool {
+  if previous is some(name) { has_part(xml, link("  ", "prev-archive", name)) } else { true }
+}
+
+spec fn has_part(xml: [u8], sought: [u8]) -> Bool {
+  opaque
+  xml.contains(sought)
+}

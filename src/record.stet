@@ -32,6 +32,17 @@ pub fn Record.read(saved: Str) -> Record fails Problem {
     fail Problem.damaged_record("the last change to {id} doesn't have the latest time")
   }
 
+  for i, page in record.pages {
+    if not archive.is_intact(
+      page,
+      i + 1,
+      record.history[page.end - 1],
+      record.pages.get(i - 1)?.name,
+    ) {
+      fail Problem.damaged_record("{page.name} has been altered, or is out of its place")
+    }
+  }
+
   record
 }
 

@@ -48,7 +48,12 @@ pub fn checked_time(field: Str, moment: Moment) -> Time fails InvalidField {
   Time.of(moment.seconds()) else fail InvalidField { field, flaw: :out_of_range }
 }
 
-pub fn format_time(at: Time) -> Text { "{time.Timestamp.of(Moment.from_seconds(at))}" }
+pub fn format_time(at: Time) -> Text {
+  // It needs no escaping.
+  claim every byte in result.bytes { byte != '<' and byte != '>' and byte != '&' }
+
+  "{time.Timestamp.of(Moment.from_seconds(at))}"
+}
 
 fn is_xml_text(text: Str) -> Bool {
   text.bytes.all(byte => byte >= ' ' or byte == '\n' or byte == '\t')

@@ -49,3 +49,56 @@ test "a record is refused if readers would prefer an entry to its removal" {
     "the last change to urn:post:2 doesn't have the latest time"
   )
 }
+
+test "a record is refused if any character of its sealed pages is lost or changed" {
+  start = kept.bytes.find_bytes(`"pages":`) else panic("the record has pages")
+  replacement = each("", "7")
+  for at in start..kept.size {
+    if kept[at] >= 128 or kept[at..at + 1] == replacement { continue }
+    expect repeat_run(kept[..at] + replacement + kept[at + 1..]) fails :damaged_record(_)
+  }
+}
+
+test "a record is refused if a sealed page is renamed throughout" {
+  expect repeat_run(kept.replace("-3-ecf7", "-3-0000")) fails :damaged_record(
+    "feed-archive-3-00005178d3a9ae74.xml has been altered, or is out of its place"
+  )
+}
+
+test "a record is refused if it lacks a page that another links to" {
+  opening = `{"name":`
+  var parts = kept.split_text(opening).list()
+  parts.remove(each(1, 2))
+  expect repeat_run(parts.join(opening)) fails :damaged_record(_)
+}
+
+test "text that imitates an archive page's label doesn't spoil a record" {
+  page = repeat_run(kept).documents[0].xml
+  feed = Feed { ..news(), title: page, page_size: 1 }
+  entries = [post(1, page), post(2, page)]
+  first = publish(feed, entries, none, minute(10))
+  expect publish(feed, entries, first.record, minute(20)).documents == first.documents
+}
+
+test "a record is refused if a change would be on no page" {
+  // The change at 7 is a correction, and the one at 8 is a new post.
+  expect repeat_run(kept.replace(`"end":6`, each(`"end":7`, `"end":8`))) fails :damaged_record(_)
+
+  // These have the same time as the one that's sealed, or else the same id.
+  feed = Feed { ..news(), page_size: 1 }
+  first = publish(feed, [post(1), post(2)], none, minute(0)).record
+  second = publish(news(), [post(1, "Corrected"), post(2)], first, minute(20)).record
+  record = each(first.replace(`"end":1`, `"end":2`), second.replace(`"end":1`, `"end":3`))
+  expect publish(news(), [], record, minute(30)) fails :damaged_record(_)
+}
+
+test "a record is refused if a sealed page comes from another record" {
+  other =
+    publish(Feed { ..news(), page_size: 2 }, List.filled_by(6, i => post(i + 1)), none, minute(10))
+  opening = `{"name":`
+  var parts = kept.split_text(opening).list()
+  parts[1] = other.record.split_text(opening).list()[1]
+  expect repeat_run(parts.join(opening)) fails :damaged_record(
+    "feed-archive-2-6af80fa6f965dcda.xml has been altered, or is out of its place"
+  )
+}

@@ -1,0 +1,123 @@
+// Lemmas on where a search of an archive page finds its label, its link and its newest change.
+
+part of markup
+
+// No tag has an "h" for its second character, as "<fh:archive" does, or would if more were added.
+pub spec fn has_no_label(xml: [u8]) -> Bool {
+  opaque
+  every at, byte in xml { byte != '<' or (at + 2 < xml.size and xml[at + 2] != 'h') }
+}
+
+proof fn join_has_no_label(left: [u8], right: [u8]) {
+  about has_no_label(left + right)
+  claim if has_no_label(left) and has_no_label(right) { has_no_label(left + right) }
+}
+
+proof fn text_has_no_label(start: [u8], text: [u8], end: [u8]) {
+  require has_no_label(start), has_no_label(end), not text.has('<')
+  claim has_no_label(start + text + end)
+
+  join_has_no_label(start, text)
+  join_has_no_label(start + text, end)
+}
+
+proof fn lines_have_no_label(text: [u8]) {
+  claim has_no_label(line("  ", element("id", text)))
+  claim has_no_label(line("  ", element("title", text)))
+  claim has_no_label(line("  ", element("subtitle", text)))
+  claim has_no_label(author("  ", text))
+  claim has_no_label(link("  ", "alternate", text))
+
+  escaping.text_reads_back(text)
+  escaping.value_reads_back(text)
+  text_has_no_label("  <id>", escaped(text), "</id>\n")
+  text_has_no_label("  <title>", escaped(text), "</title>\n")
+  text_has_no_label("  <subtitle>", escaped(text), "</subtitle>\n")
+  text_has_no_label("  <author><name>", escaped(text), "</name></author>\n")
+  text_has_no_label(`  <link rel="alternate" href="`, escaped_value(text), "\"/>\n")
+}
+
+proof fn date_has_no_label(updated: Time) {
+  claim has_no_label(line("  ", date("updated", updated)))
+
+  text_has_no_label("  <updated>", format_time(updated), "</updated>\n")
+}
+
+proof fn description_has_no_label(header: Header, updated: Time) {
+  claim has_no_label(description(header, updated))
+
+  lines_have_no_label(header.id)
+  lines_have_no_label(header.title)
+  lines_have_no_label(header.author)
+  if header.subtitle is some(text) { lines_have_no_label(text) }
+  if header.link is some(address) { lines_have_no_label(address) }
+  date_has_no_label(updated)
+}
+
+// A site's own text can't be taken for a page's label.
+pub proof fn opening_has_no_label(header: Header, updated: Time) {
+  claim has_no_label(opening(header, updated))
+
+  description_has_no_label(header, updated)
+  join_has_no_label(prolog(), description(header, updated))
+}
+
+proof fn has_middle(before: [u8], middle: [u8], after: [u8]) {
+  claim has_part(before + middle + after, middle)
+
+  prove appears_at(before + middle + after, middle, before.size)
+}
+
+proof fn join_has_part(left: [u8], right: [u8], sought: [u8]) {
+  about has_part(left + right, sought)
+  claim if has_part(left, sought) or has_part(right, sought) { has_part(left + right, sought) }
+
+  if left.find_bytes(sought) is some(at) { prove appears_at(left + right, sought, at) }
+  if right.find_bytes(sought) is some(at) { prove appears_at(left + right, sought, left.size + at) }
+}
+
+proof fn opening_has_date(header: Header, updated: Time) {
+  claim has_part(opening(header, updated), date("updated", updated))
+
+  has_middle("  ", date("updated", updated), "\n")
+}
+
+proof fn item_has_mention(change: Change) {
+  claim has_part(notice(change), mention(change)) or has_part(version(change), mention(change))
+
+  has_middle([], mention(change), "\n")
+  has_middle(
+    "  <at:deleted-entry",
+    mention(change),
+    attribute("when", format_time(change.at)) + "/>\n",
+  )
+}
+
+proof fn items_have_newest(changes: [Change], sought: [u8]) {
+  require changes.last() is some(newest)
+    and (has_part(notice(newest), sought) or has_part(version(newest), sought))
+  claim has_part(notices(changes), sought) or has_part(versions(changes), sought)
+
+  if changes.size > 1 { items_have_newest(changes[1..], sought) }
+  join_has_part(notices(changes[1..]), notice(changes[0]), sought)
+  join_has_part(versions(changes[1..]), version(changes[0]), sought)
+}
+
+pub proof fn archive_has_its_place(
+  header: Header,
+  name: [u8],
+  changes: [Change],
+  previous: FileName?,
+) {
+  require not changes.is_empty()
+  claim has_newest(archive_page(header, name, changes, previous), changes[changes.size - 1])
+  claim links_back(archive_page(header, name, changes, previous), previous)
+
+  newest = changes[changes.size - 1]
+  opening_has_date(header, newest.at)
+  item_has_mention(newest)
+  items_have_newest(changes, mention(newest))
+  if previous is some(older) {
+    has_middle(link("  ", "current", header.file_name), link("  ", "prev-archive", older), [])
+  }
+}
