@@ -90,14 +90,14 @@ pub fn Record.update(
   claim @history[..@sealed_count()] == (old @history)[..@sealed_count()]
 
   // Repeating a run changes nothing.
-  claim if old header == old @header
-      and every id: Iri { shown(old @history, id) == wanted.get(id) } {
-    self == old self
-  }
+  spec is_repeat = old header == old @header
+    and every id: Iri { shown(old @history, id) == wanted.get(id) }
+
+  claim if is_repeat { self == old self }
 
   claim fails
     == (old header.id != old @header.id
-      or old @updated == 253_402_300_799
+      or (old @updated == 253_402_300_799 and not is_repeat)
       or any page in old @pages { page.name == old header.file_name })
 
   // Another feed's record would have all of that feed's entries announced as removed.
@@ -106,13 +106,14 @@ pub fn Record.update(
 
   // Readers keep the version with the latest time, so a clock that stood still or went back would
   // hide a correction from them.
-  at = Time.of(max(now, @updated + 1)) else fail Problem.time_out_of_range
+  at = Time.of(max(now, @updated + 1))
 
-  changes = differences(@history, wanted, at)
+  // A run that changes nothing needs no later time.
+  changes = differences(@history, wanted, at else @updated)
   if changes.is_empty() and header == @header { return changes }
 
+  @updated = at else fail Problem.time_out_of_range
   @header = header
-  @updated = at
   extend(edit @history, @sealed_count(), changes)
   changes
 }

@@ -56,3 +56,10 @@ test "a removed entry gives way to a notice, until it comes back" {
   expect times(back) == ["00:20:01", "00:20:01"]
   expect not back.documents[0].xml.contains("deleted-entry")
 }
+
+test "a run in the last second that Atom can write may be repeated" {
+  last_second = Moment.from_seconds(253_402_300_799)
+  first = publish(news(), [post(1)], none, last_second)
+  expect publish(news(), [post(1)], first.record, last_second)
+    == Publication { ..first, changed: [] }
+}
