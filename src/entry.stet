@@ -1,6 +1,9 @@
 // An entry as a site gives it, and the checked form in which it's compared and kept.
 
-import ./values { InvalidField, Iri, Time, XmlText }
+import ./values {
+  InvalidField, Iri, Time, XmlText, is_valid_iri, is_valid_name, is_valid_text, is_valid_time,
+  with_line_feeds,
+}
 
 pub type Body = text(Text) | html(Text)
 
@@ -35,6 +38,9 @@ pub data Content {
 }
 
 pub fn content_of(entry: Entry) -> Content fails InvalidField {
+  claim succeeds == has_valid_content(entry)
+  claim if succeeds { is_content_of(result, entry) }
+
   // Sites often keep categories in a set, whose order can differ from one run to the next.
   var categories = entry.categories.map(name => values.checked_name("category", name))
   categories.sort()
@@ -56,4 +62,49 @@ fn checked_body(body: Body) -> CheckedBody fails InvalidField {
     :text(text) => CheckedBody { kind: :text, text: values.checked_text("body", text) }
     :html(html) => CheckedBody { kind: :html, text: values.checked_text("body", html) }
   }
+}
+
+pub spec fn has_valid_content(entry: Entry) -> Bool {
+  opaque
+  is_valid_text(entry.title)
+    and is_valid_time(entry.published)
+    and (if entry.link is some(link) { is_valid_iri(link) })
+    and (if entry.summary is some(summary) { is_valid_text(summary) })
+    and (if entry.body is some(:text(text) | :html(text)) { is_valid_text(text) })
+    and (every name in entry.authors { is_valid_name(name) })
+    and (every name in entry.categories { is_valid_name(name) })
+}
+
+// Each field is as the site gave it, apart from line ends, fractions of a second, and the order and
+// repetition of categories.
+pub spec fn is_content_of(content: Content, entry: Entry) -> Bool {
+  opaque
+  content.title == with_line_feeds(entry.title)
+    and content.published == entry.published.seconds()
+    and values.is_same_link(content.link, entry.link)
+    and values.is_same_text(content.summary, entry.summary)
+    and is_same_body(content.body, entry.body)
+    and content.authors.size == entry.authors.size
+    and (every i, name in entry.authors { content.authors[i] == with_line_feeds(name) })
+    and are_same_categories(content.categories, entry.categories)
+}
+
+spec fn is_same_body(kept: CheckedBody?, given: Body?) -> Bool {
+  match given {
+    none => kept is none
+    some(:text(text)) =>
+      kept is some(body) and body.kind is :text and body.text == with_line_feeds(text)
+    some(:html(html)) =>
+      kept is some(body) and body.kind is :html and body.text == with_line_feeds(html)
+  }
+}
+
+spec fn are_same_categories(kept: [XmlText], given: [Text]) -> Bool {
+  (every i in 1..kept.size { kept[i - 1] < kept[i] })
+    and (every name in given {
+      any category in kept { category == with_line_feeds(name) }
+    })
+    and (every category in kept {
+      any name in given { category == with_line_feeds(name) }
+    })
 }

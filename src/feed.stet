@@ -1,7 +1,9 @@
 // What a site says about its feed as a whole, and the checked form in which that's kept.
 
 import url
-import ./values { InvalidField, Iri, XmlText }
+import ./values {
+  InvalidField, Iri, XmlText, is_valid_iri, is_valid_name, is_valid_text, with_line_feeds,
+}
 
 pub type PageSize = Int where it >= 1
 
@@ -41,6 +43,9 @@ pub data Header {
 }
 
 pub fn header_of(feed: Feed) -> Header fails InvalidField {
+  claim succeeds == is_valid_feed(feed)
+  claim if succeeds { is_header_of(result, feed) }
+
   (folder, file_name) = split_url(feed.url)
     else fail InvalidField { field: "url", flaw: :not_file_url }
 
@@ -57,6 +62,8 @@ pub fn header_of(feed: Feed) -> Header fails InvalidField {
 
 // Pages link to each other by name, which only works if they're files in one folder.
 fn split_url(text: Str) -> (Iri, FileName)? {
+  claim if result is some((folder, file_name)) { folder + file_name == text }
+
   parts = try url.parse(try url.repair(text))
   scheme = try parts.normalized_scheme()
   if scheme != "http" and scheme != "https" { return none }
@@ -65,4 +72,24 @@ fn split_url(text: Str) -> (Iri, FileName)? {
 
   (folder, file_name) = text.cut_last('/')
   (try Iri.of("{folder}/"), try FileName.of(try file_name))
+}
+
+pub spec fn is_valid_feed(feed: Feed) -> Bool {
+  opaque
+  is_valid_iri(feed.id)
+    and is_valid_text(feed.title)
+    and is_valid_name(feed.author)
+    and split_url(feed.url) is not none
+    and (if feed.subtitle is some(subtitle) { is_valid_text(subtitle) })
+    and (if feed.link is some(link) { is_valid_iri(link) })
+}
+
+// Each field is as the site gave it, apart from line ends.
+pub spec fn is_header_of(header: Header, feed: Feed) -> Bool {
+  header.id == feed.id
+    and header.title == with_line_feeds(feed.title)
+    and header.author == with_line_feeds(feed.author)
+    and values.is_same_text(header.subtitle, feed.subtitle)
+    and values.is_same_link(header.link, feed.link)
+    and header.folder + header.file_name == feed.url
 }

@@ -1,5 +1,7 @@
 // The texts, addresses and times that an Atom document can hold.
 
+part proofs/values
+
 import time
 import url
 
@@ -31,20 +33,33 @@ table describe(flaw: Flaw) -> Str {
 
 // Line ends become line feeds, as they would in a reader's XML parser.
 pub fn checked_text(field: Str, text: Str) -> XmlText fails InvalidField {
+  claim succeeds == is_valid_text(text)
+  claim if succeeds { result == with_line_feeds(text) }
+
+  proof line_feeds_keep_validity(text)
   XmlText.of(text.replace("\r\n", "\n").replace("\r", "\n"))
     else fail InvalidField { field, flaw: :forbidden_character }
 }
 
 pub fn checked_name(field: Str, name: Str) -> XmlText fails InvalidField {
+  claim succeeds == is_valid_name(name)
+  claim if succeeds { result == with_line_feeds(name) }
+
   if name.is_empty() { fail InvalidField { field, flaw: :empty } }
   checked_text(field, name)
 }
 
 pub fn checked_iri(field: Str, text: Str) -> Iri fails InvalidField {
+  claim succeeds == is_valid_iri(text)
+  claim if succeeds { result == text }
+
   Iri.of(text) else fail InvalidField { field, flaw: :not_absolute_uri }
 }
 
 pub fn checked_time(field: Str, moment: Moment) -> Time fails InvalidField {
+  claim succeeds == is_valid_time(moment)
+  claim if succeeds { result == moment.seconds() }
+
   Time.of(moment.seconds()) else fail InvalidField { field, flaw: :out_of_range }
 }
 
@@ -53,6 +68,44 @@ pub fn format_time(at: Time) -> Text {
   claim every byte in result.bytes { byte != '<' and byte != '>' and byte != '&' }
 
   "{time.Timestamp.of(Moment.from_seconds(at))}"
+}
+
+// It has only characters that XML 1.0 allows.
+pub spec fn is_valid_text(text: [u8]) -> Bool {
+  opaque
+  (every byte in text { byte is '\t' | '\n' | '\r' | 0x20..=0xff })
+    and not text.contains("\u{fffe}")
+    and not text.contains("\u{ffff}")
+}
+
+pub spec fn is_valid_name(name: [u8]) -> Bool { name.size > 0 and is_valid_text(name) }
+
+pub spec fn is_valid_iri(text: Str) -> Bool { Iri.of(text) is not none }
+
+// It's within the years 0 to 9999. The first is 719,528 days before 1970.
+pub spec fn is_valid_time(moment: Moment) -> Bool {
+  days_in_400_years = 146_097
+  0 <= moment.seconds() + 719_528 * 86_400 < 25 * days_in_400_years * 86_400
+}
+
+pub spec fn with_line_feeds(text: [u8]) -> [u8] {
+  opaque
+
+  claim text.has('\r') or result == text
+
+  text.replace("\r\n", "\n").replace("\r", "\n")
+}
+
+pub spec fn is_same_text(kept: XmlText?, given: Text?) -> Bool {
+  if given is some(text) {
+    kept is some(found) and found == with_line_feeds(text)
+  } else {
+    kept is none
+  }
+}
+
+pub spec fn is_same_link(kept: Iri?, given: Text?) -> Bool {
+  if given is some(link) { kept is some(found) and found == link } else { kept is none }
 }
 
 fn is_xml_text(text: Str) -> Bool {
