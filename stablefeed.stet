@@ -4,13 +4,35 @@
 pub module
 
 import json
-import ./src/archive { Page }
-import ./src/entry { Content, content_of }
-import ./src/feed { header_of }
-import ./src/history { Change, shown }
+import ./src/archive
+import ./src/entry { content_of, is_content_of }
+import ./src/feed { header_of, is_header_of }
+import ./src/history { shown }
 import ./src/problem
-import ./src/record { Record }
-import ./src/values { Iri, Time }
+import ./src/record
+import ./src/values
+
+pub type Page = archive.Page
+
+pub type BodyKind = entry.BodyKind
+
+pub type CheckedBody = entry.CheckedBody
+
+pub type Content = entry.Content
+
+pub type Change = history.Change
+
+pub type Time = values.Time
+
+pub type FileName = feed.FileName
+
+pub type XmlText = values.XmlText
+
+pub type Iri = values.Iri
+
+pub type Header = feed.Header
+
+pub type Record = record.Record
 
 pub type Feed = feed.Feed
 pub type PageSize = feed.PageSize
@@ -46,14 +68,18 @@ pub data Publication {
 // returned, and is none only on a feed's first run.
 pub fn publish(feed: Feed, entries: [Entry], previous: Str?, now: Moment) -> Publication
     fails Problem {
-  // The record that's returned has the sealed pages that are.
+  // The documents are the pages of the record that's returned. That has just what was passed in,
+  // carries on from the previous record, and passes the checks that the next run will make.
   claim if succeeds {
     any record: Record {
-      json.spells(result.record, record) and has_pages(result.documents, record.pages)
+      result.is_made_from(record)
+        and shows(record, feed, entries)
+        and carries_on(record, previous, now)
+        and record.is_sound()
     }
   }
 
-  // Those of the previous record come back as they were.
+  // The sealed pages of the previous record come back as they were.
   claim if succeeds and previous is some(saved) {
     every record: Record {
       if json.spells(saved, record) { starts_with_pages(result.documents, record.pages) }
@@ -88,6 +114,9 @@ fn next_record(feed: Feed, entries: [Entry], previous: Str?, now: Moment) -> (Re
     }
   }
 
+  claim if succeeds { result.0.is_sound() and shows(result.0, feed, entries) }
+  claim if succeeds { carries_on(result.0, previous, now) }
+
   header = header_of(feed) catch invalid { fail :invalid_feed(invalid) }
   wanted = contents_by_id(entries)
   at = Time.of(now.seconds()) else fail :time_out_of_range
@@ -112,6 +141,12 @@ fn contents_by_id(entries: [Entry]) -> Map<Iri, Content> fails Problem {
   }
 
   claim if succeeds {
+    every entry in entries {
+      result.get(entry.id) is some(content) and is_content_of(content, entry)
+    }
+  }
+
+  claim if succeeds {
     every id, _ in result {
       any entry in entries { entry.id == id }
     }
@@ -131,8 +166,7 @@ fn contents_by_id(entries: [Entry]) -> Map<Iri, Content> fails Problem {
 }
 
 fn publication_of(record: Record, changes: [Change]) -> Publication {
-  claim json.spells(result.record, record)
-  claim has_pages(result.documents, record.pages)
+  claim result.is_made_from(record)
 
   var changed = List<Text>(), removed = List<Text>()
   for change in changes {
@@ -148,6 +182,31 @@ fn publication_of(record: Record, changes: [Change]) -> Publication {
   })
 
   Publication { record: json.encode(record), documents, changed, removed }
+}
+
+// The record has the feed and each entry as they were given, and no other entries.
+pub spec fn shows(record: Record, feed: Feed, entries: [Entry]) -> Bool {
+  is_header_of(record.header, feed)
+    and (every entry in entries {
+      shown(record.history, entry.id) is some(content) and is_content_of(content, entry)
+    })
+    and (every id: Iri {
+      shown(record.history, id) is none or any entry in entries { entry.id == id }
+    })
+}
+
+pub spec fn carries_on(record: Record, previous: Str?, now: Moment) -> Bool {
+  saved = previous else return record.is_first_at(now.seconds())
+  every before: Record {
+    if json.spells(saved, before) { record.follows(before) }
+  }
+}
+
+pub spec fn Publication.is_made_from(self, record: Record) -> Bool {
+  json.spells(@record, record)
+    and has_pages(@documents, record.pages)
+    and @documents[record.pages.size].name == record.header.file_name
+    and @documents[record.pages.size].xml == record.current_markup()
 }
 
 spec fn starts_with_pages(documents: [Document], pages: [Page]) -> Bool {

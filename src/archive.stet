@@ -31,6 +31,7 @@ pub fn seal(
   require not changes.is_empty()
   claim result.end == end
     and result.xml == markup.archive_page(header, result.name, changes, previous)
+  claim is_written_from(result, changes, previous)
   claim is_sound(result, number, changes[changes.size - 1], previous)
 
   name =
@@ -55,6 +56,13 @@ pub spec fn is_sound(page: Page, number: Int, newest: Change, previous: FileName
   matches_name(page, number)
     and markup.has_newest(page.xml, newest)
     and markup.links_back(page.xml, previous)
+}
+
+pub spec fn is_written_from(page: Page, changes: [Change], previous: FileName?) -> Bool {
+  opaque
+  any header: Header {
+    page.xml == markup.archive_page(header, page.name, changes, previous)
+  }
 }
 
 fn has_own_hash(page: Page, number: Int) -> Bool {

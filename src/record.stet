@@ -6,6 +6,7 @@ import ./atom
 import ./entry { Content }
 import ./feed { FileName, Header, PageSize }
 import ./history { Change, differences, extend, latest, latest_wins, misordered_id, shown }
+import ./markup
 import ./problem { Problem }
 import ./values { Iri, Time }
 
@@ -25,7 +26,12 @@ pub Record is Json { is_saved = true }
 
 // Reads the record that an earlier run returned.
 pub fn Record.read(saved: Str) -> Record fails Problem {
-  claim if succeeds { latest_wins(result.history) }
+  claim if succeeds { result.is_sound() }
+  claim every record: Record {
+    if json.spells(saved, record) {
+      succeeds == record.is_sound() and (fails or result == record)
+    }
+  }
 
   record = json.decode_saved<Record>(saved) catch e { fail Problem.damaged_record("{e}") }
   if misordered_id(record.history) is some(id) {
@@ -51,6 +57,10 @@ pub fn Record.read(saved: Str) -> Record fails Problem {
 pub fn Record.first(take header: Header, wanted: Map<Iri, Content>, now: Time) -> Record {
   claim every id: Iri { shown(result.history, id) == wanted.get(id) }
   claim latest_wins(result.history)
+  claim result.header == old header and result.updated == now and result.pages.is_empty()
+  claim every change in result.history {
+    change.content is some(content) and change.at == min(content.published, now)
+  }
 
   var history = differences([], wanted, now)
   for edit change in history {
@@ -83,7 +93,10 @@ pub fn Record.update(
     }
   }
 
+  claim if succeeds { @header == old header }
   claim if latest_wins(old @history) { latest_wins(@history) }
+  claim if (old self).is_sound() { @is_sound() }
+  claim if (old self).is_faithful() { @is_faithful() }
 
   // Nothing that's sealed changes.
   claim @pages == old @pages
@@ -93,7 +106,7 @@ pub fn Record.update(
   spec is_repeat = old header == old @header
     and every id: Iri { shown(old @history, id) == wanted.get(id) }
 
-  claim if is_repeat { self == old self }
+  claim if is_repeat or fails { self == old self } else { @updated == max(now, old @updated + 1) }
 
   claim fails
     == (old header.id != old @header.id
@@ -115,6 +128,7 @@ pub fn Record.update(
   @updated = at else fail Problem.time_out_of_range
   @header = header
   extend(edit @history, @sealed_count(), changes)
+  proof sealed_part_decides(old self, self)
   changes
 }
 
@@ -128,8 +142,12 @@ pub fn Record.seal(edit self, page_size: PageSize) {
 
   // Each new page has the changes that follow the page before it, and links to that page.
   claim every i in old @pages.size..@pages.size {
-    @pages[i].xml == atom.archive_page(@header, @pages[i].name, @changes_on(i), @name_before(i))
+    @pages[i].xml == markup.archive_page(@header, @pages[i].name, @changes_on(i), @name_before(i))
   }
+
+  claim if (old self).is_sound() { @is_sound() }
+  claim if (old self).is_faithful() { @is_faithful() }
+  claim if @history.size - (old self).sealed_count() < 2 * page_size { self == old self }
 
   while (@history.size - @sealed_count()) / 2 >= page_size {
     decreases @history.size - @sealed_count()
@@ -142,6 +160,8 @@ pub fn Record.seal(edit self, page_size: PageSize) {
 }
 
 pub fn Record.current_page(self) -> Text {
+  claim result == @current_markup()
+
   atom.current_page(@header, @updated, @history[@sealed_count()..], @newest_page_name())
 }
 
@@ -150,8 +170,82 @@ pub fn Record.sealed_count(self) -> Size { @pages.last()?.end else 0 }
 
 fn Record.newest_page_name(self) -> FileName? { @pages.last()?.name }
 
+// The current page has every change that follows the newest sealed page, and links to that page.
+pub spec fn Record.current_markup(self) -> [u8] {
+  opaque
+  newest = @pages.last() else return markup.current_page(@header, @updated, @history, none)
+  markup.current_page(@header, @updated, @history[newest.end..], newest.name)
+}
+
+// Each entry is as old as its date, but no newer than the run.
+pub spec fn Record.is_first_at(self, now: Int) -> Bool {
+  @is_faithful() and @updated == now and every change in @history {
+    change.content is some(content) and change.at == min(content.published, now)
+  }
+}
+
+// What was sealed stays. An entry keeps its time if it keeps its content, and otherwise has a
+// version or a removal notice that's later than all before it.
+pub spec fn Record.follows(self, before: Record) -> Bool {
+  opaque
+  before.pages.is_prefix_of(@pages)
+    and before.history[..before.sealed_count()].is_prefix_of(@history)
+    and (if before.is_faithful() { @is_faithful() })
+    and every id: Iri {
+      if shown(@history, id) == shown(before.history, id) {
+        latest(@history, id) == latest(before.history, id)
+      } else {
+        latest(@history, id) is some(change) and change.at > before.updated
+      }
+    }
+}
+
+// What's checked of a record that's read.
+pub spec fn Record.is_sound(self) -> Bool {
+  opaque
+  latest_wins(@history) and @has_sound_pages()
+}
+
+spec fn Record.has_sound_pages(self) -> Bool {
+  every i, page in @pages {
+    archive.is_sound(page, i + 1, @history[page.end - 1], @name_before(i))
+  }
+}
+
+// Each sealed page was written from its part of the history, under some header. Every run keeps
+// this true. It isn't checked on reading, since that would refuse old records once the writer
+// changed.
+pub spec fn Record.is_faithful(self) -> Bool {
+  opaque
+  every i, page in @pages {
+    archive.is_written_from(page, @changes_on(i), @name_before(i))
+  }
+}
+
 spec fn Record.changes_on(self, page: Int) -> [Change] {
   @history[(@pages.get(page - 1)?.end else 0)..@pages[page].end]
 }
 
 spec fn Record.name_before(self, page: Int) -> FileName? { @pages.get(page - 1)?.name }
+
+proof fn ends_rise(record: Record, page: Int) {
+  require 0 <= page < record.pages.size
+  decreases record.pages.size - page
+  claim record.pages[page].end <= record.sealed_count()
+
+  if page + 1 < record.pages.size { ends_rise(record, page + 1) }
+}
+
+proof fn sealed_part_decides(before: Record, after: Record) {
+  require before.pages == after.pages
+  require before.history[..before.sealed_count()] == after.history[..before.sealed_count()]
+  claim if before.has_sound_pages() { after.has_sound_pages() }
+  claim if before.is_faithful() { after.is_faithful() }
+
+  prove every i, page in before.pages { page.end <= before.sealed_count() } by {
+    ends_rise(before, i)
+  }
+
+  prove every page in before.pages { before.history[page.end - 1] == after.history[page.end - 1] }
+  prove every i in 0..before.pages.size { before.changes_on(i) == after.changes_on(i) }
+}
