@@ -5,8 +5,8 @@ pub module
 
 import json
 import ./src/archive
-import ./src/entry { content_of, is_content_of }
-import ./src/feed { header_of, is_header_of }
+import ./src/entry { content_of, has_valid_content, is_content_of }
+import ./src/feed { header_of, is_header_of, is_valid_feed }
 import ./src/history { shown }
 import ./src/problem
 import ./src/record
@@ -86,6 +86,11 @@ pub fn publish(feed: Feed, entries: [Entry], previous: Str?, now: Moment) -> Pub
     }
   }
 
+  // Only valid input is accepted, and it always is if the record suits it.
+  claim if succeeds { is_valid_input(feed, entries, now) }
+  claim if is_valid_input(feed, entries, now) and can_carry_on(feed, previous) { succeeds }
+  claim if previous is some(saved) and is_sound_record(saved) { never (fails :damaged_record(_)) }
+
   (record, changes) = next_record(feed, entries, previous, now)
   publication_of(record, changes)
 }
@@ -117,6 +122,20 @@ fn next_record(feed: Feed, entries: [Entry], previous: Str?, now: Moment) -> (Re
   claim if succeeds { result.0.is_sound() and shows(result.0, feed, entries) }
   claim if succeeds { carries_on(result.0, previous, now) }
 
+  claim if succeeds { is_valid_input(feed, entries, now) }
+  claim if is_valid_input(feed, entries, now) and can_carry_on(feed, previous) { succeeds }
+  claim if previous is some(saved) and is_sound_record(saved) { never (fails :damaged_record(_)) }
+
+  // A run leaves nothing for its repeat to do.
+  claim if succeeds { is_up_to_date(result.0, feed, entries) }
+  claim if is_valid_input(feed, entries, now) and previous is some(saved) {
+    every record: Record {
+      if json.spells(saved, record) and record.is_sound() and is_up_to_date(record, feed, entries) {
+        succeeds and result.0 == record and result.1.is_empty()
+      }
+    }
+  }
+
   header = header_of(feed) catch invalid { fail :invalid_feed(invalid) }
   wanted = contents_by_id(entries)
   at = Time.of(now.seconds()) else fail :time_out_of_range
@@ -134,6 +153,7 @@ fn next_record(feed: Feed, entries: [Entry], previous: Str?, now: Moment) -> (Re
 }
 
 fn contents_by_id(entries: [Entry]) -> Map<Iri, Content> fails Problem {
+  claim succeeds == are_valid_entries(entries)
   claim if succeeds {
     every entry in entries {
       content_of(entry) returns content and result.get(entry.id) == content
@@ -166,7 +186,8 @@ fn contents_by_id(entries: [Entry]) -> Map<Iri, Content> fails Problem {
 }
 
 fn publication_of(record: Record, changes: [Change]) -> Publication {
-  claim result.is_made_from(record)
+  claim result.is_made_from(record) and result.record == json.encode(record)
+  claim result.changed.size + result.removed.size == changes.size
 
   var changed = List<Text>(), removed = List<Text>()
   for change in changes {
@@ -184,6 +205,32 @@ fn publication_of(record: Record, changes: [Change]) -> Publication {
   Publication { record: json.encode(record), documents, changed, removed }
 }
 
+pub spec fn is_valid_input(feed: Feed, entries: [Entry], now: Moment) -> Bool {
+  is_valid_feed(feed) and are_valid_entries(entries) and values.is_valid_time(now)
+}
+
+spec fn are_valid_entries(entries: [Entry]) -> Bool {
+  entries.all_distinct(entry => entry.id)
+    and every entry in entries { values.is_valid_iri(entry.id) and has_valid_content(entry) }
+}
+
+spec fn is_sound_record(saved: Str) -> Bool {
+  any record: Record { json.spells(saved, record) and record.is_sound() }
+}
+
+// There's no record yet, or a sound one of this feed. It has a later time left, and no sealed page
+// at the feed's URL.
+spec fn can_carry_on(feed: Feed, previous: Str?) -> Bool {
+  saved = previous else return true
+  any record: Record {
+    json.spells(saved, record)
+      and record.is_sound()
+      and record.header.id == feed.id
+      and Time.of(record.updated + 1) is not none
+      and every page in record.pages { not feed.url.bytes.ends_with("/" + page.name) }
+  }
+}
+
 // The record has the feed and each entry as they were given, and no other entries.
 pub spec fn shows(record: Record, feed: Feed, entries: [Entry]) -> Bool {
   is_header_of(record.header, feed)
@@ -193,6 +240,15 @@ pub spec fn shows(record: Record, feed: Feed, entries: [Entry]) -> Bool {
     and (every id: Iri {
       shown(record.history, id) is none or any entry in entries { entry.id == id }
     })
+}
+
+spec fn is_up_to_date(record: Record, feed: Feed, entries: [Entry]) -> Bool {
+  header_of(feed) returns header
+    and record.header == header
+    and contents_by_id(entries) returns wanted
+    and (every id: Iri { shown(record.history, id) == wanted.get(id) })
+    and (every page in record.pages { page.name != header.file_name })
+    and record.history.size - record.sealed_count() < 2 * feed.page_size
 }
 
 pub spec fn carries_on(record: Record, previous: Str?, now: Moment) -> Bool {

@@ -31,6 +31,7 @@ pub fn seal(
   require not changes.is_empty()
   claim result.end == end
     and result.xml == markup.archive_page(header, result.name, changes, previous)
+  claim result.name != header.file_name
   claim is_written_from(result, changes, previous)
   claim is_sound(result, number, changes[changes.size - 1], previous)
 
@@ -125,7 +126,7 @@ proof fn label_is_found(before: [u8], name: [u8], after: [u8]) {
 
 // The extension stays last, since web servers choose a file's media type by it.
 fn with_suffix(file_name: FileName, ending: FileName) -> FileName {
-  claim result.bytes.contains(ending)
+  claim result.bytes.contains(ending) and result.size > file_name.size
 
   (stem, rest) = file_name.cut_last('.')
   name = if rest is some(extension) { "{stem}{ending}.{extension}" } else { file_name + ending }

@@ -62,7 +62,9 @@ pub fn header_of(feed: Feed) -> Header fails InvalidField {
 
 // Pages link to each other by name, which only works if they're files in one folder.
 fn split_url(text: Str) -> (Iri, FileName)? {
-  claim if result is some((folder, file_name)) { folder + file_name == text }
+  claim if result is some((folder, file_name)) {
+    folder + file_name == text and text.bytes.ends_with("/" + file_name)
+  }
 
   parts = try url.parse(try url.repair(text))
   scheme = try parts.normalized_scheme()
@@ -92,4 +94,5 @@ pub spec fn is_header_of(header: Header, feed: Feed) -> Bool {
     and values.is_same_text(header.subtitle, feed.subtitle)
     and values.is_same_link(header.link, feed.link)
     and header.folder + header.file_name == feed.url
+    and feed.url.bytes.ends_with("/" + header.file_name)
 }

@@ -108,6 +108,8 @@ pub fn Record.update(
 
   claim if is_repeat or fails { self == old self } else { @updated == max(now, old @updated + 1) }
 
+  claim if succeeds and is_repeat { result.is_empty() }
+
   claim fails
     == (old header.id != old @header.id
       or (old @updated == 253_402_300_799 and not is_repeat)
@@ -147,6 +149,7 @@ pub fn Record.seal(edit self, page_size: PageSize) {
 
   claim if (old self).is_sound() { @is_sound() }
   claim if (old self).is_faithful() { @is_faithful() }
+  claim every i in old @pages.size..@pages.size { @pages[i].name != @header.file_name }
   claim if @history.size - (old self).sealed_count() < 2 * page_size { self == old self }
 
   while (@history.size - @sealed_count()) / 2 >= page_size {
