@@ -1,6 +1,9 @@
-// Laws about two runs. This file is only here for its proofs, and users can't import it.
+// Laws about two runs, and about what readers can reach. This file is only here for its proofs, and
+// users can't import it.
 
 import ./stablefeed { Document, Entry, Feed, Problem, Publication, publish }
+import ./src/markup { has_part, item, link }
+import ./src/record { Record, change_is_on_a_page }
 import ./src/values { is_valid_time }
 
 pub data Run { feed: Feed, entries: List<Entry>, now: Moment }
@@ -43,4 +46,46 @@ pub fn repeated_run(previous: Str?, run: Run, now: Moment) -> (Publication, Publ
   before = publish(run.feed, run.entries, previous, run.now)
   again = publish(run.feed, run.entries, before.record, now) catch _ { return (before, none) }
   (before, again)
+}
+
+// The last two laws are about the record that `publish` claims its documents are made from. That's
+// always sound, and it's faithful if each run since the first was given the record before it.
+
+// Each document links to the one before it, so the current page leads to them all.
+pub proof fn links_reach_every_page(publication: Publication, record: Record) {
+  require publication.is_made_from(record), record.is_sound()
+
+  spec documents = publication.documents
+
+  claim every i in 1..documents.size {
+    folder = if documents[i].is_sealed { "".bytes } else { record.header.folder.bytes }
+    has_part(documents[i].xml, link("  ", "prev-archive", folder + documents[i - 1].name))
+  }
+
+  prove every i in 1..record.pages.size {
+    markup.links_back(record.pages[i].xml, record.pages[i - 1].name)
+  }
+
+  if record.pages.last() is some(newest) {
+    markup.current_page_links(
+      record.header,
+      record.updated,
+      record.history[newest.end..],
+      newest.name,
+    )
+  }
+}
+
+// Every version and removal notice in the record is written in full in one of the documents.
+pub proof fn pages_have_every_change(publication: Publication, record: Record) {
+  require publication.is_made_from(record), record.is_faithful()
+  claim every change in record.history {
+    any document in publication.documents { has_part(document.xml, item(change)) }
+  }
+
+  prove every at, change in record.history {
+    any document in publication.documents { has_part(document.xml, item(change)) }
+  } by {
+    change_is_on_a_page(record, at)
+  }
 }

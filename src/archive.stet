@@ -99,6 +99,20 @@ spec fn without_name(xml: [u8], name: [u8]) -> [u8]? {
   xml[..at] + markup.archive_label("") + xml[at + label.size..]
 }
 
+pub proof fn page_has(page: Page, changes: [Change], previous: FileName?, at: Int) {
+  require is_written_from(page, changes, previous), 0 <= at < changes.size
+  claim markup.has_part(page.xml, markup.item(changes[at]))
+
+  prove every header: Header {
+    markup.has_part(
+      markup.archive_page(header, page.name, changes, previous),
+      markup.item(changes[at]),
+    )
+  } by {
+    markup.archive_page_has(header, page.name, changes, previous, at)
+  }
+}
+
 proof fn name_comes_out(header: Header, name: [u8], changes: [Change], previous: FileName?) {
   claim without_name(markup.archive_page(header, name, changes, previous), name)
     == markup.archive_page(header, "", changes, previous)

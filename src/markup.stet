@@ -7,7 +7,7 @@ import ./entry { Content }
 import ./escaping { escaped, escaped_value }
 import ./feed { FileName, Header }
 import ./history { Change }
-import ./values { Time, XmlText, format_time }
+import ./values { Time, XmlText, time_text }
 
 pub spec fn current_page(
   header: Header,
@@ -78,9 +78,13 @@ pub spec fn versions(changes: [Change]) -> [u8] {
   versions(changes[1..]) + version(oldest)
 }
 
+pub spec fn item(change: Change) -> [u8] {
+  if change.content is none { notice(change) } else { version(change) }
+}
+
 pub spec fn notice(change: Change) -> [u8] {
   if change.content is not none { return [] }
-  attributes = attribute("ref", change.id) + attribute("when", format_time(change.at))
+  attributes = attribute("ref", change.id) + attribute("when", time_text(change.at))
   line("  ", empty("at:deleted-entry", attributes))
 }
 
@@ -102,13 +106,18 @@ pub spec fn entry(id: [u8], updated: Time, content: Content) -> [u8] {
     + line("  ", "</entry>")
 }
 
-pub spec fn authors(names: [XmlText]) -> [u8] { names.flat_map(name => author("    ", name)) }
+pub spec fn authors(names: [XmlText]) -> [u8] {
+  opaque
+  names.flat_map(name => author("    ", name))
+}
 
 pub spec fn categories(names: [XmlText]) -> [u8] {
+  opaque
   names.flat_map(name => line("    ", empty("category", attribute("term", name))))
 }
 
 pub spec fn body(content: Content) -> [u8] {
+  opaque
   given = content.body else {
     if content.link is not none { return [] }
     return line("    ", empty("content", ` type="text"`))
@@ -135,9 +144,7 @@ spec fn element(name: [u8], text: [u8]) -> [u8] {
   "<" + name + ">" + escaped(text) + "</" + name + ">"
 }
 
-spec fn date(name: [u8], at: Time) -> [u8] {
-  "<" + name + ">" + format_time(at) + "</" + name + ">"
-}
+spec fn date(name: [u8], at: Time) -> [u8] { "<" + name + ">" + time_text(at) + "</" + name + ">" }
 
 spec fn empty(name: [u8], attributes: [u8]) -> [u8] { "<" + name + attributes + "/>" }
 
@@ -165,7 +172,7 @@ pub spec fn links_back(xml: [u8], previous: FileName?) -> Bool {
   if previous is some(name) { has_part(xml, link("  ", "prev-archive", name)) } else { true }
 }
 
-spec fn has_part(xml: [u8], sought: [u8]) -> Bool {
+pub spec fn has_part(xml: [u8], sought: [u8]) -> Bool {
   opaque
   xml.contains(sought)
 }

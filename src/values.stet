@@ -64,10 +64,9 @@ pub fn checked_time(field: Str, moment: Moment) -> Time fails InvalidField {
 }
 
 pub fn format_time(at: Time) -> Text {
-  // It needs no escaping.
-  claim every byte in result.bytes { byte != '<' and byte != '>' and byte != '&' }
+  claim result == time_text(at)
 
-  "{time.Timestamp.of(Moment.from_seconds(at))}"
+  time.Timestamp.of(Moment.from_seconds(at)).format_fixed(0)
 }
 
 // It has only characters that XML 1.0 allows.
@@ -86,6 +85,15 @@ pub spec fn is_valid_iri(text: Str) -> Bool { Iri.of(text) is not none }
 pub spec fn is_valid_time(moment: Moment) -> Bool {
   days_in_400_years = 146_097
   0 <= moment.seconds() + 719_528 * 86_400 < 25 * days_in_400_years * 86_400
+}
+
+// A time as RFC 3339 writes it in UTC, which needs no escaping.
+pub spec fn time_text(at: Time) -> [u8] {
+  opaque
+
+  claim every byte in result { byte != '<' and byte != '>' and byte != '&' }
+
+  time.timestamp_text(at, "", 0)
 }
 
 pub spec fn with_line_feeds(text: [u8]) -> [u8] {

@@ -40,7 +40,7 @@ proof fn lines_have_no_label(text: [u8]) {
 proof fn date_has_no_label(updated: Time) {
   claim has_no_label(line("  ", date("updated", updated)))
 
-  text_has_no_label("  <updated>", format_time(updated), "</updated>\n")
+  text_has_no_label("  <updated>", time_text(updated), "</updated>\n")
 }
 
 proof fn description_has_no_label(header: Header, updated: Time) {
@@ -89,7 +89,7 @@ proof fn item_has_mention(change: Change) {
   has_middle(
     "  <at:deleted-entry",
     mention(change),
-    attribute("when", format_time(change.at)) + "/>\n",
+    attribute("when", time_text(change.at)) + "/>\n",
   )
 }
 
@@ -120,4 +120,54 @@ pub proof fn archive_has_its_place(
   if previous is some(older) {
     has_middle(link("  ", "current", header.file_name), link("  ", "prev-archive", older), [])
   }
+}
+
+proof fn items_have(changes: [Change], at: Int) {
+  require 0 <= at < changes.size
+  claim has_part(notices(changes), item(changes[at]))
+    or has_part(versions(changes), item(changes[at]))
+
+  if at == 0 {
+    has_middle(notices(changes[1..]), notice(changes[0]), [])
+    has_middle(versions(changes[1..]), version(changes[0]), [])
+  } else {
+    items_have(changes[1..], at - 1)
+    join_has_part(notices(changes[1..]), notice(changes[0]), item(changes[at]))
+    join_has_part(versions(changes[1..]), version(changes[0]), item(changes[at]))
+  }
+}
+
+pub proof fn archive_page_has(
+  header: Header,
+  name: [u8],
+  changes: [Change],
+  previous: FileName?,
+  at: Int,
+) {
+  require 0 <= at < changes.size
+  claim has_part(archive_page(header, name, changes, previous), item(changes[at]))
+
+  items_have(changes, at)
+}
+
+pub proof fn current_page_has(
+  header: Header,
+  updated: Time,
+  changes: [Change],
+  previous: FileName?,
+  at: Int,
+) {
+  require 0 <= at < changes.size
+  claim has_part(current_page(header, updated, changes, previous), item(changes[at]))
+
+  items_have(changes, at)
+}
+
+pub proof fn current_page_links(header: Header, updated: Time, changes: [Change], name: FileName) {
+  claim has_part(
+    current_page(header, updated, changes, name),
+    link("  ", "prev-archive", header.folder + name),
+  )
+
+  has_middle([], link("  ", "prev-archive", header.folder + name), [])
 }
