@@ -4,6 +4,7 @@
 import ./stablefeed { Document, Entry, Feed, Problem, Publication, publish }
 import ./src/markup { has_part, item, link }
 import ./src/record { Record, change_is_on_a_page }
+import ./src/rules { is_made_from }
 import ./src/values { is_valid_time }
 
 pub data Run { feed: Feed, entries: List<Entry>, now: Moment }
@@ -53,7 +54,7 @@ pub fn repeated_run(previous: Str?, run: Run, now: Moment) -> (Publication, Publ
 
 // Each document links to the one before it, so the current page leads to them all.
 pub proof fn links_reach_every_page(publication: Publication, record: Record) {
-  require publication.is_made_from(record), record.is_sound()
+  require is_made_from(publication, record), record.is_sound()
 
   spec documents = publication.documents
 
@@ -78,7 +79,7 @@ pub proof fn links_reach_every_page(publication: Publication, record: Record) {
 
 // Every version and removal notice in the record is written in full in one of the documents.
 pub proof fn pages_have_every_change(publication: Publication, record: Record) {
-  require publication.is_made_from(record), record.is_faithful()
+  require is_made_from(publication, record), record.is_faithful()
   claim every change in record.history {
     any document in publication.documents { has_part(document.xml, item(change)) }
   }

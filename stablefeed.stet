@@ -4,35 +4,16 @@
 pub module
 
 import json
-import ./src/archive
-import ./src/entry { content_of, has_valid_content, is_content_of }
-import ./src/feed { header_of, is_header_of, is_valid_feed }
-import ./src/history { shown }
+import ./src/entry { Content, content_of, is_content_of }
+import ./src/feed { header_of }
+import ./src/history { Change, shown }
 import ./src/problem
-import ./src/record
-import ./src/values
-
-pub type Page = archive.Page
-
-pub type BodyKind = entry.BodyKind
-
-pub type CheckedBody = entry.CheckedBody
-
-pub type Content = entry.Content
-
-pub type Change = history.Change
-
-pub type Time = values.Time
-
-pub type FileName = feed.FileName
-
-pub type XmlText = values.XmlText
-
-pub type Iri = values.Iri
-
-pub type Header = feed.Header
-
-pub type Record = record.Record
+import ./src/record { Record }
+import ./src/rules {
+  are_valid_entries, can_carry_on, carries_on, is_made_from, is_sound_record, is_valid_input, shows,
+  starts_with_pages,
+}
+import ./src/values { Iri, Time }
 
 pub type Feed = feed.Feed
 pub type PageSize = feed.PageSize
@@ -72,7 +53,7 @@ pub fn publish(feed: Feed, entries: [Entry], previous: Str?, now: Moment) -> Pub
   // carries on from the previous record, and passes the checks that the next run will make.
   claim if succeeds {
     any record: Record {
-      result.is_made_from(record)
+      is_made_from(result, record)
         and shows(record, feed, entries)
         and carries_on(record, previous, now)
         and record.is_sound()
@@ -89,7 +70,7 @@ pub fn publish(feed: Feed, entries: [Entry], previous: Str?, now: Moment) -> Pub
   // Only valid input is accepted, and it always is if the record suits it.
   claim if succeeds { is_valid_input(feed, entries, now) }
   claim if is_valid_input(feed, entries, now) and can_carry_on(feed, previous) { succeeds }
-  claim if previous is some(saved) and is_sound_record(saved) { never (fails :damaged_record(_)) }
+  claim if previous is some(saved) and is_sound_record(saved) { never fails :damaged_record(_) }
 
   (record, changes) = next_record(feed, entries, previous, now)
   publication_of(record, changes)
@@ -124,7 +105,7 @@ fn next_record(feed: Feed, entries: [Entry], previous: Str?, now: Moment) -> (Re
 
   claim if succeeds { is_valid_input(feed, entries, now) }
   claim if is_valid_input(feed, entries, now) and can_carry_on(feed, previous) { succeeds }
-  claim if previous is some(saved) and is_sound_record(saved) { never (fails :damaged_record(_)) }
+  claim if previous is some(saved) and is_sound_record(saved) { never fails :damaged_record(_) }
 
   // A run leaves nothing for its repeat to do.
   claim if succeeds { is_up_to_date(result.0, feed, entries) }
@@ -186,7 +167,7 @@ fn contents_by_id(entries: [Entry]) -> Map<Iri, Content> fails Problem {
 }
 
 fn publication_of(record: Record, changes: [Change]) -> Publication {
-  claim result.is_made_from(record) and result.record == json.encode(record)
+  claim is_made_from(result, record) and result.record == json.encode(record)
   claim result.changed.size + result.removed.size == changes.size
 
   var changed = List<Text>(), removed = List<Text>()
@@ -205,43 +186,7 @@ fn publication_of(record: Record, changes: [Change]) -> Publication {
   Publication { record: json.encode(record), documents, changed, removed }
 }
 
-pub spec fn is_valid_input(feed: Feed, entries: [Entry], now: Moment) -> Bool {
-  is_valid_feed(feed) and are_valid_entries(entries) and values.is_valid_time(now)
-}
-
-spec fn are_valid_entries(entries: [Entry]) -> Bool {
-  entries.all_distinct(entry => entry.id)
-    and every entry in entries { values.is_valid_iri(entry.id) and has_valid_content(entry) }
-}
-
-spec fn is_sound_record(saved: Str) -> Bool {
-  any record: Record { json.spells(saved, record) and record.is_sound() }
-}
-
-// There's no record yet, or a sound one of this feed. It has a later time left, and no sealed page
-// at the feed's URL.
-spec fn can_carry_on(feed: Feed, previous: Str?) -> Bool {
-  saved = previous else return true
-  any record: Record {
-    json.spells(saved, record)
-      and record.is_sound()
-      and record.header.id == feed.id
-      and Time.of(record.updated + 1) is not none
-      and every page in record.pages { not feed.url.bytes.ends_with("/" + page.name) }
-  }
-}
-
-// The record has the feed and each entry as they were given, and no other entries.
-pub spec fn shows(record: Record, feed: Feed, entries: [Entry]) -> Bool {
-  is_header_of(record.header, feed)
-    and (every entry in entries {
-      shown(record.history, entry.id) is some(content) and is_content_of(content, entry)
-    })
-    and (every id: Iri {
-      shown(record.history, id) is none or any entry in entries { entry.id == id }
-    })
-}
-
+// A run with this input would find nothing to change or to seal.
 spec fn is_up_to_date(record: Record, feed: Feed, entries: [Entry]) -> Bool {
   header_of(feed) returns header
     and record.header == header
@@ -249,31 +194,4 @@ spec fn is_up_to_date(record: Record, feed: Feed, entries: [Entry]) -> Bool {
     and (every id: Iri { shown(record.history, id) == wanted.get(id) })
     and (every page in record.pages { page.name != header.file_name })
     and record.history.size - record.sealed_count() < 2 * feed.page_size
-}
-
-pub spec fn carries_on(record: Record, previous: Str?, now: Moment) -> Bool {
-  saved = previous else return record.is_first_at(now.seconds())
-  every before: Record {
-    if json.spells(saved, before) { record.follows(before) }
-  }
-}
-
-pub spec fn Publication.is_made_from(self, record: Record) -> Bool {
-  json.spells(@record, record)
-    and has_pages(@documents, record.pages)
-    and @documents[record.pages.size].name == record.header.file_name
-    and @documents[record.pages.size].xml == record.current_markup()
-}
-
-spec fn starts_with_pages(documents: [Document], pages: [Page]) -> Bool {
-  documents.size > pages.size and every i, page in pages {
-    documents[i] == Document { name: page.name, xml: page.xml, is_sealed: true }
-  }
-}
-
-// The documents are these sealed pages, and then one that isn't sealed.
-spec fn has_pages(documents: [Document], pages: [Page]) -> Bool {
-  starts_with_pages(documents, pages)
-    and documents.size == pages.size + 1
-    and not documents[pages.size].is_sealed
 }

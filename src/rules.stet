@@ -1,0 +1,75 @@
+// The terms in which `publish` states its claims. Nothing here is built.
+
+import json
+import /stablefeed { Document, Publication }
+import ./archive { Page }
+import ./entry { Entry, has_valid_content, is_content_of }
+import ./feed { Feed, is_header_of, is_valid_feed }
+import ./history { shown }
+import ./record { Record }
+import ./values { Iri, Time }
+
+pub spec fn is_valid_input(feed: Feed, entries: [Entry], now: Moment) -> Bool {
+  is_valid_feed(feed) and are_valid_entries(entries) and values.is_valid_time(now)
+}
+
+pub spec fn are_valid_entries(entries: [Entry]) -> Bool {
+  entries.all_distinct(entry => entry.id)
+    and every entry in entries { values.is_valid_iri(entry.id) and has_valid_content(entry) }
+}
+
+pub spec fn is_sound_record(saved: Str) -> Bool {
+  any record: Record { json.spells(saved, record) and record.is_sound() }
+}
+
+// There's no record yet, or a sound one of this feed. It has a later time left, and no sealed page
+// at the feed's URL.
+pub spec fn can_carry_on(feed: Feed, previous: Str?) -> Bool {
+  saved = previous else return true
+  any record: Record {
+    json.spells(saved, record)
+      and record.is_sound()
+      and record.header.id == feed.id
+      and Time.of(record.updated + 1) is not none
+      and every page in record.pages { not feed.url.bytes.ends_with("/" + page.name) }
+  }
+}
+
+// The record has the feed and each entry as they were given, and no other entries.
+pub spec fn shows(record: Record, feed: Feed, entries: [Entry]) -> Bool {
+  is_header_of(record.header, feed)
+    and (every entry in entries {
+      shown(record.history, entry.id) is some(content) and is_content_of(content, entry)
+    })
+    and (every id: Iri {
+      shown(record.history, id) is none or any entry in entries { entry.id == id }
+    })
+}
+
+pub spec fn carries_on(record: Record, previous: Str?, now: Moment) -> Bool {
+  saved = previous else return record.is_first_at(now.seconds())
+  every before: Record {
+    if json.spells(saved, before) { record.follows(before) }
+  }
+}
+
+// The publication has this record, its sealed pages and its current page.
+pub spec fn is_made_from(publication: Publication, record: Record) -> Bool {
+  json.spells(publication.record, record)
+    and has_pages(publication.documents, record.pages)
+    and publication.documents[record.pages.size].name == record.header.file_name
+    and publication.documents[record.pages.size].xml == record.current_markup()
+}
+
+pub spec fn starts_with_pages(documents: [Document], pages: [Page]) -> Bool {
+  documents.size > pages.size and every i, page in pages {
+    documents[i] == Document { name: page.name, xml: page.xml, is_sealed: true }
+  }
+}
+
+// The documents are these sealed pages, and then one that isn't sealed.
+spec fn has_pages(documents: [Document], pages: [Page]) -> Bool {
+  starts_with_pages(documents, pages)
+    and documents.size == pages.size + 1
+    and not documents[pages.size].is_sealed
+}
