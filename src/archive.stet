@@ -1,5 +1,7 @@
 // Sealed pages and their names.
 
+part proofs/archive
+
 import codec
 import sha256
 import ./atom
@@ -35,8 +37,8 @@ pub fn seal(
   claim is_written_from(result, changes, previous)
   claim is_sound(result, number, changes[changes.size - 1], previous)
 
-  name =
-    with_suffix(header.file_name, suffix(number, atom.archive_page(header, "", changes, previous)))
+  unnamed = atom.archive_page(header, "", changes, previous)
+  name = with_suffix(header.file_name, suffix(number, unnamed))
   proof markup.archive_has_its_place(header, name, changes, previous)
   proof name_comes_out(header, name, changes, previous)
   Page { name, end, xml: atom.archive_page(header, name, changes, previous) }
@@ -97,45 +99,6 @@ spec fn without_name(xml: [u8], name: [u8]) -> [u8]? {
   label = markup.archive_label(name)
   if not xml[at..].starts_with(label) { return none }
   xml[..at] + markup.archive_label("") + xml[at + label.size..]
-}
-
-pub proof fn page_has(page: Page, changes: [Change], previous: FileName?, at: Int) {
-  require is_written_from(page, changes, previous), 0 <= at < changes.size
-  claim markup.has_part(page.xml, markup.item(changes[at]))
-
-  prove every header: Header {
-    markup.has_part(
-      markup.archive_page(header, page.name, changes, previous),
-      markup.item(changes[at]),
-    )
-  } by {
-    markup.archive_page_has(header, page.name, changes, previous, at)
-  }
-}
-
-proof fn name_comes_out(header: Header, name: [u8], changes: [Change], previous: FileName?) {
-  claim without_name(markup.archive_page(header, name, changes, previous), name)
-    == markup.archive_page(header, "", changes, previous)
-
-  updated = changes.last()?.at else 0
-  markup.opening_has_no_label(header, updated)
-  label_is_found(
-    markup.opening(header, updated),
-    name,
-    markup.archive_links(header, previous) + markup.closing(changes),
-  )
-}
-
-proof fn label_is_found(before: [u8], name: [u8], after: [u8]) {
-  require markup.has_no_label(before)
-  claim without_name(before + markup.archive_label(name) + after, name)
-    == before + markup.archive_label("") + after
-
-  xml = before + markup.archive_label(name) + after
-  prove appears_at(xml, label_start, before.size)
-  prove every at in 0..before.size { xml[at + 2] != '<' or xml[at + 4] != 'h' }
-  prove every at in 0..before.size { not appears_at(xml, label_start, at) }
-  prove xml.find_bytes(label_start) == before.size
 }
 
 // The extension stays last, since web servers choose a file's media type by it.

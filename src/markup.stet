@@ -1,5 +1,5 @@
-// What each page has to be, for the claims of atom.stet. Nothing here is built. Every value reaches
-// a page by way of `element` or `attribute`, which escape it, and every tag comes with its end.
+// What each page has to be, for the claims of atom.stet. Nothing here is built. A site's text only
+// reaches a page by way of `escaped` or `escaped_value`.
 
 part proofs/markup
 
