@@ -3,6 +3,8 @@
 
 pub module
 
+must only panic explicitly
+
 import json
 import ./src/entry { Content, content_of, is_content_of }
 import ./src/feed { header_of }

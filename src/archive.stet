@@ -102,8 +102,8 @@ spec fn without_name(xml: [u8], name: [u8]) -> [u8]? {
 }
 
 // The extension stays last, since web servers choose a file's media type by it.
-fn with_suffix(file_name: FileName, ending: FileName) -> FileName {
-  claim result.bytes.contains(ending) and result.size > file_name.size
+fn with_suffix(file_name: FileName, ending: Str) -> FileName {
+  claim result.bytes.contains(ending) and result.size == file_name.size + ending.size
 
   (stem, rest) = file_name.cut_last('.')
   name = if rest is some(extension) { "{stem}{ending}.{extension}" } else { file_name + ending }

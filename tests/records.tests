@@ -1,6 +1,7 @@
 // Tests of a record that a site has kept, whole and damaged.
 
 import stablefeed { Entry, Feed, Publication, publish }
+import ./reader { Reader }
 import ./sample { minute, news, post }
 
 // The first version of this package wrote this record, so don't write it afresh. It has three runs:
@@ -9,8 +10,8 @@ import ./sample { minute, news, post }
 const kept_bytes: [u8] = embed "golden/record.json"
 const kept: Text = kept_bytes.utf8_lossy()
 
-// Repeats the last of those runs.
-fn repeat_run(record: Str) -> Publication {
+// The entries of the last of those runs.
+fn kept_entries() -> List<Entry> {
   full = Entry {
     ..post(3),
     link: "https://example.com/3?a&b",
@@ -20,8 +21,17 @@ fn repeat_run(record: Str) -> Publication {
     categories: ["a", "b"],
   }
 
-  entries = [post(1, "Corrected"), full, post(4), post(5), post(6)]
-  publish(Feed { ..news(), page_size: 2 }, entries, record, minute(40))
+  [post(1, "Corrected"), full, post(4), post(5), post(6)]
+}
+
+fn repeat_run(record: Str) -> Publication {
+  publish(Feed { ..news(), page_size: 2 }, kept_entries(), record, minute(40))
+}
+
+fn after_reading(take reader: Reader, run: Publication) -> Reader {
+  web = Map.of(run.documents, page => ("https://example.com/news/{page.name}", page.xml))
+  reader.catch_up(web, news().url)
+  reader
 }
 
 test "a record that an earlier version saved is still read" {
@@ -101,4 +111,20 @@ test "a record is refused if a sealed page comes from another record" {
   expect repeat_run(parts.join(opening)) fails :damaged_record(
     "feed-archive-2-6af80fa6f965dcda.xml has been altered, or is out of its place"
   )
+}
+
+test "if damage to the rest of a record is accepted, readers still get the right entries" {
+  subscriber = after_reading(Reader {}, repeat_run(kept))
+  end = kept.bytes.find_bytes(`"pages":`) else panic("the record has pages")
+  replacement = each("", "1", "7")
+  for at in 0..end {
+    if kept[at] >= 128 { continue }
+    run = repeat_run(kept[..at] + replacement + kept[at + 1..]) catch problem {
+      expect problem is :damaged_record(_) | :other_feed(_)
+      continue
+    }
+
+    expect after_reading(Reader {}, run).surviving() == subscriber.surviving()
+    expect after_reading(subscriber, run).surviving() == subscriber.surviving()
+  }
 }
