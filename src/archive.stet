@@ -107,6 +107,5 @@ fn with_suffix(file_name: FileName, ending: Str) -> FileName {
 
   (stem, rest) = file_name.cut_last('.')
   name = if rest is some(extension) { "{stem}{ending}.{extension}" } else { file_name + ending }
-  prove appears_at(name, ending, stem.size)
   FileName.of(name) else panic("joining two plain names gives a plain name")
 }

@@ -6,6 +6,7 @@ part proofs/escaping
 pub fn escape(text: Str) -> Text {
   claim result == escaped(text)
 
+  // Each replacement works a byte at a time, so the three together do too.
   proof replace_swaps(text, '&', "&amp;")
   proof replace_swaps(swapped(text, '&', "&amp;"), '<', "&lt;")
   proof replace_swaps(swapped(swapped(text, '&', "&amp;"), '<', "&lt;"), '>', "&gt;")
@@ -18,6 +19,7 @@ pub fn escape(text: Str) -> Text {
 pub fn quote(text: Str) -> Text {
   claim result == "\"" + escaped_value(text) + "\""
 
+  // As in `escape`, there's a step for each replacement.
   proof replace_swaps(escaped(text), '"', "&quot;")
   proof replace_swaps(swapped(escaped(text), '"', "&quot;"), '\t', "&#9;")
   proof replace_swaps(swapped(swapped(escaped(text), '"', "&quot;"), '\t', "&#9;"), '\n', "&#10;")
@@ -78,7 +80,6 @@ pub proof fn text_reads_back(text: [u8]) {
   if not text.is_empty() {
     text_reads_back(text[1..])
     prove escaped(text) == in_text(text[0]) + escaped(text[1..])
-    prove first_character(in_text(text[0]) + escaped(text[1..])) == (text[0], in_text(text[0]).size)
   }
 }
 

@@ -127,7 +127,6 @@ pub fn Record.update(
   @updated = at else fail Problem.time_out_of_range
   @header = header
   extend(edit @history, @sealed_count(), changes)
-  proof sealed_part_decides(old self, self)
   changes
 }
 

@@ -36,7 +36,5 @@ proof fn label_is_found(before: [u8], name: [u8], after: [u8]) {
 
   xml = before + markup.archive_label(name) + after
   prove appears_at(xml, label_start, before.size)
-  prove every at in 0..before.size { xml[at + 2] != '<' or xml[at + 4] != 'h' }
   prove every at in 0..before.size { not appears_at(xml, label_start, at) }
-  prove xml.find_bytes(label_start) == before.size
 }

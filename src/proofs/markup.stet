@@ -1,4 +1,4 @@
-// Lemmas on where a search of an archive page finds its label, its link and its newest change.
+// Lemmas on what a search of a page finds: its label, its link and its changes.
 
 part of markup
 
@@ -16,9 +16,6 @@ proof fn join_has_no_label(left: [u8], right: [u8]) {
 proof fn text_has_no_label(start: [u8], text: [u8], end: [u8]) {
   require has_no_label(start), has_no_label(end), not text.has('<')
   claim has_no_label(start + text + end)
-
-  join_has_no_label(start, text)
-  join_has_no_label(start + text, end)
 }
 
 proof fn lines_have_no_label(text: [u8]) {
@@ -37,12 +34,6 @@ proof fn lines_have_no_label(text: [u8]) {
   text_has_no_label(`  <link rel="alternate" href="`, escaped_value(text), "\"/>\n")
 }
 
-proof fn date_has_no_label(updated: Time) {
-  claim has_no_label(line("  ", date("updated", updated)))
-
-  text_has_no_label("  <updated>", time_text(updated), "</updated>\n")
-}
-
 proof fn description_has_no_label(header: Header, updated: Time) {
   claim has_no_label(description(header, updated))
 
@@ -51,7 +42,6 @@ proof fn description_has_no_label(header: Header, updated: Time) {
   lines_have_no_label(header.author)
   if header.subtitle is some(text) { lines_have_no_label(text) }
   if header.link is some(address) { lines_have_no_label(address) }
-  date_has_no_label(updated)
 }
 
 // A site's own text can't be taken for a page's label.
@@ -59,38 +49,11 @@ pub proof fn opening_has_no_label(header: Header, updated: Time) {
   claim has_no_label(opening(header, updated))
 
   description_has_no_label(header, updated)
-  join_has_no_label(prolog(), description(header, updated))
-}
-
-proof fn has_middle(before: [u8], middle: [u8], after: [u8]) {
-  claim has_part(before + middle + after, middle)
-
-  prove appears_at(before + middle + after, middle, before.size)
 }
 
 proof fn join_has_part(left: [u8], right: [u8], sought: [u8]) {
   about has_part(left + right, sought)
   claim if has_part(left, sought) or has_part(right, sought) { has_part(left + right, sought) }
-
-  if left.find_bytes(sought) is some(at) { prove appears_at(left + right, sought, at) }
-  if right.find_bytes(sought) is some(at) { prove appears_at(left + right, sought, left.size + at) }
-}
-
-proof fn opening_has_date(header: Header, updated: Time) {
-  claim has_part(opening(header, updated), date("updated", updated))
-
-  has_middle("  ", date("updated", updated), "\n")
-}
-
-proof fn item_has_mention(change: Change) {
-  claim has_part(notice(change), mention(change)) or has_part(version(change), mention(change))
-
-  has_middle([], mention(change), "\n")
-  has_middle(
-    "  <at:deleted-entry",
-    mention(change),
-    attribute("when", time_text(change.at)) + "/>\n",
-  )
 }
 
 proof fn items_have_newest(changes: [Change], sought: [u8]) {
@@ -99,8 +62,6 @@ proof fn items_have_newest(changes: [Change], sought: [u8]) {
   claim has_part(notices(changes), sought) or has_part(versions(changes), sought)
 
   if changes.size > 1 { items_have_newest(changes[1..], sought) }
-  join_has_part(notices(changes[1..]), notice(changes[0]), sought)
-  join_has_part(versions(changes[1..]), version(changes[0]), sought)
 }
 
 pub proof fn archive_has_its_place(
@@ -114,12 +75,7 @@ pub proof fn archive_has_its_place(
   claim links_back(archive_page(header, name, changes, previous), previous)
 
   newest = changes[changes.size - 1]
-  opening_has_date(header, newest.at)
-  item_has_mention(newest)
   items_have_newest(changes, mention(newest))
-  if previous is some(older) {
-    has_middle(link("  ", "current", header.file_name), link("  ", "prev-archive", older), [])
-  }
 }
 
 proof fn items_have(changes: [Change], at: Int) {
@@ -127,14 +83,7 @@ proof fn items_have(changes: [Change], at: Int) {
   claim has_part(notices(changes), item(changes[at]))
     or has_part(versions(changes), item(changes[at]))
 
-  if at == 0 {
-    has_middle(notices(changes[1..]), notice(changes[0]), [])
-    has_middle(versions(changes[1..]), version(changes[0]), [])
-  } else {
-    items_have(changes[1..], at - 1)
-    join_has_part(notices(changes[1..]), notice(changes[0]), item(changes[at]))
-    join_has_part(versions(changes[1..]), version(changes[0]), item(changes[at]))
-  }
+  if at > 0 { items_have(changes[1..], at - 1) }
 }
 
 pub proof fn archive_page_has(
@@ -168,6 +117,4 @@ pub proof fn current_page_links(header: Header, updated: Time, changes: [Change]
     current_page(header, updated, changes, name),
     link("  ", "prev-archive", header.folder + name),
   )
-
-  has_middle([], link("  ", "prev-archive", header.folder + name), [])
 }

@@ -2,28 +2,6 @@
 
 part of record
 
-proof fn ends_rise(record: Record, page: Int) {
-  require 0 <= page < record.pages.size
-  decreases record.pages.size - page
-  claim record.pages[page].end <= record.sealed_count()
-
-  if page + 1 < record.pages.size { ends_rise(record, page + 1) }
-}
-
-proof fn sealed_part_decides(before: Record, after: Record) {
-  require before.pages == after.pages
-  require before.history[..before.sealed_count()] == after.history[..before.sealed_count()]
-  claim if before.has_sound_pages() { after.has_sound_pages() }
-  claim if before.is_faithful() { after.is_faithful() }
-
-  prove every i, page in before.pages { page.end <= before.sealed_count() } by {
-    ends_rise(before, i)
-  }
-
-  prove every page in before.pages { before.history[page.end - 1] == after.history[page.end - 1] }
-  prove every i in 0..before.pages.size { before.changes_on(i) == after.changes_on(i) }
-}
-
 // The pages up to this one have every change before its end.
 proof fn sealed_change_is_on_a_page(record: Record, at: Int, page: Int) {
   require record.is_faithful(), 0 <= page < record.pages.size, 0 <= at < record.pages[page].end
