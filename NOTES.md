@@ -3,6 +3,7 @@
 ## Open questions
 - **Should a removal erase an entry's text?** The spec says that a sealed page never changes, so it can't. A removed entry that was already sealed stays readable in its archive page and in the record, and readers get a notice to drop it. A site that must erase text has to start a new record and delete the old pages.
 - **Does a site pass all of its entries on every run?** The spec says "its entries", and we take that as all of them, so one that's left out is removed.
+- **Should the record have a checksum?** Only its sealed pages have a hash, so damage that leaves the rest valid can go unnoticed, as README.md describes. A checksum would catch most of that, but earlier versions couldn't read such a record, so we've kept the layout.
 - **Should an entry that's dated in the future be held back?** The spec is silent. It's published at once, and a site that schedules entries leaves them out until they're due.
 
 ## Rules that must always hold
@@ -19,6 +20,8 @@
 - Ids are compared as they're spelled, as Atom requires.
 - On a feed's first run, an entry's updated time is its published time, or the time of the run if that's earlier. After that, whatever a run changes gets the time of the run, even a backdated entry.
 - If the clock hasn't passed the feed's last updated time, a run uses that time plus one second. So after a run whose clock was far ahead, times stay ahead until the clock catches up.
+- Once the feed's time is the last second of 9999, a run that would move it is refused, and any other is accepted.
+- A record that's found to be damaged is refused, and never repaired. A site then restores a backup, or starts a new record.
 - The feed's own updated time moves when an entry or the feed's description changes, but not for a new page size. An archive page's is that of its newest entry or notice.
 - A page has its removal notices first, and then its entries from the most recently updated. Those of one run go by published time, and then by id.
 - A new version replaces one that's still on the current page, so no page has an id twice.

@@ -48,16 +48,29 @@ demo/main.stet publishes the posts in a JSON file. Edit or delete a post, and ru
     cp demo/posts.json tmp/ && cd tmp && ./demo
 
 ## What's proved
-- The next run returns every sealed page with the same name and bytes, whatever it's given along with the record, unless it fails.
-- In the new record, the latest version under each id is the entry that you passed, and every other entry is removed.
-- When a record is updated, an entry whose content is the same keeps its time, and one that's added, edited or removed gets a time later than all before it. So the latest version is always the one with the latest time, with no ties.
-- An update with nothing new leaves the record as it was. Sealing loses no version, and each new archive page is written from the versions that follow the page before it.
+These are claims on `publish` and the functions that it calls, and laws in proved.stet. Those about a previous record suppose that it's just as a run returned it.
+- **Sealed pages.** The next run returns every sealed page with the same name and bytes, whatever it's given along with the record, unless it fails.
+- **Entries.** In the new record, the latest version under each id is the entry that you passed, and every other entry is removed. Each field of an entry and of the feed's description is kept as you gave it, apart from line ends, fractions of a second, and the order and repetition of categories.
+- **Times.** An entry whose content is the same keeps its time. After the first run, one that's added, edited or removed gets a version or a notice that's later than all before it. So the latest version is always the one with the latest time, with no ties.
+- **Reach.** The current page is written from the feed that you passed and the changes that aren't sealed. Each document links to the one before it, and every version and notice in the record is written in full in one of them, so long as no earlier record was damaged.
+- **The XML.** A page is written exactly as src/markup.stet lays it out, with each field in its place, and every text, id and link escaped. Escaped text can't open a tag or end its quotes, and unescapes to what it was.
+- **Acceptance.** Invalid input is refused, and valid input is accepted on a first run. It's accepted on a later one too, unless the record is another feed's, the feed's URL names a sealed page, or the feed's time has reached the end of the year 9999. The record that a run returns is never refused as damaged.
+- **Repeats.** A run can be repeated on the record that it returned, at any valid time, and returns the same record and documents.
+- No index or sum panics.
 
 ## What's only tested
-The proofs stop at the record and at what the XML writer is given. These are tested:
-- Which differences count as content, and which input is refused.
-- That the XML is well formed and says what the record does, by exact examples and with Python's XML parser.
-- That following the links reaches the latest version of every entry, and every removal, for new and returning readers of a site that's edited at random.
-- That a lost record doesn't lead to a different page under an old name, and that the demo survives crashes.
+The proofs stop at the layout in src/markup.stet, and take the code's word for what a valid URI is. These are tested:
+- That this layout is well-formed Atom from which every field reads back, by exact examples, by a strict parser on generated feeds and entries, and with Python's XML parser. No real feed reader or Atom validator has been tried.
+- Which texts count as an absolute URI or a feed's URL, and what a refusal says.
+- That a reader who resolves the links ends up with the latest version of every entry, and every removal, whether new or returning, on a site that's edited at random. That also covers `changed` and `removed`, that no page has an id twice, and that the order of the entries makes no difference.
+- That a sealed page gets a plain file name of its own, even after a record is lost. A name that wasn't plain would panic.
+- That a record which the first version saved is still read, and that the demo survives crashes.
 
-A record's fields, times and page boundaries are checked each time that it's read, but an edit to the text of a page inside it isn't noticed.
+## What's checked on each run
+A record is refused as damaged unless:
+- Its fields are valid, and each entry's last change has that entry's latest time.
+- Each sealed page matches the number and the hash in its name, links to the page before it, and has the id and time of the last change that the record puts on it.
+
+It's proved that `publish` makes these checks. That they catch damage is tested, by losing or changing each ASCII character of a record in turn.
+
+They don't notice all damage. If an entry's saved text, id or time is changed to another that's valid, its time may move with no edit, and a removal notice may be lost or name the wrong id. If the newest pages are taken out whole, or an older record is restored, it reads as if they had never been sealed. If the last page's boundary is moved back, some of its entries may be repeated on the next page.
