@@ -56,11 +56,11 @@ These are claims on `publish` and the functions that it calls, and laws in prove
 - **The XML.** A page is written exactly as src/markup.stet lays it out, with each field in its place, and every text, id and link escaped. Escaped text can't open a tag or end its quotes, and unescapes to what it was.
 - **Acceptance.** Invalid input is refused, and valid input is accepted on a first run. It's accepted on a later one too, unless the record is another feed's, the feed's URL names a sealed page, or the feed's time has reached the end of the year 9999. The record that a run returns is never refused as damaged.
 - **Repeats.** A run can be repeated on the record that it returned, at any valid time, and returns the same record and documents.
-- No index or sum panics.
+- No index or sum panics, though a run can still run out of memory.
 
 ## What's only tested
 The proofs stop at the layout in src/markup.stet, and take the code's word for what a valid URI is. These are tested:
-- That this layout is well-formed Atom from which every field reads back, by exact examples, by a strict parser on generated feeds and entries, and with Python's XML parser. No real feed reader or Atom validator has been tried.
+- That this layout is well-formed Atom from which every field reads back, by exact examples and by a strict parser on generated feeds and entries. Python's XML parser also reads the demo's pages. No real feed reader or Atom validator has been tried.
 - Which texts count as an absolute URI or a feed's URL, and what a refusal says.
 - That a reader who resolves the links ends up with the latest version of every entry, and every removal, whether new or returning, on a site that's edited at random. That also covers `changed` and `removed`, that no page has an id twice, and that the order of the entries makes no difference.
 - That a sealed page gets a plain file name of its own, even after a record is lost. A name that wasn't plain would panic.

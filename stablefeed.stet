@@ -74,6 +74,13 @@ pub fn publish(feed: Feed, entries: [Entry], previous: Str?, now: Moment) -> Pub
   claim if is_valid_input(feed, entries, now) and can_carry_on(feed, previous) { succeeds }
   claim if previous is some(saved) and is_sound_record(saved) { never fails :damaged_record(_) }
 
+  // A record that fails its checks is never used.
+  claim if succeeds and previous is some(saved) {
+    every record: Record {
+      if json.spells(saved, record) { record.is_sound() }
+    }
+  }
+
   (record, changes) = next_record(feed, entries, previous, now)
   publication_of(record, changes)
 }
