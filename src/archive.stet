@@ -102,7 +102,7 @@ spec fn without_name(xml: [u8], name: [u8]) -> [u8]? {
 }
 
 // The extension stays last, since web servers choose a file's media type by it.
-fn with_suffix(file_name: FileName, ending: Str) -> FileName {
+fn with_suffix(file_name: FileName, ending: FileName) -> FileName {
   claim result.bytes.contains(ending) and result.size == file_name.size + ending.size
 
   (stem, rest) = file_name.cut_last('.')
