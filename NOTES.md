@@ -1,10 +1,7 @@
 # Notes
 
 ## Open questions
-- **Should a removal erase an entry's text?** The spec says that a sealed page never changes, so it can't. A removed entry that was already sealed stays readable in its archive page and in the record, and readers get a notice to drop it. A site that must erase text has to start a new record and delete the old pages.
-- **Does a site pass all of its entries on every run?** The spec says "its entries", and we take that as all of them, so one that's left out is removed.
-- **Should the record have a checksum?** Only its sealed pages have a hash, so damage that leaves the rest valid can go unnoticed, as README.md describes. A checksum would catch most of that, but earlier versions couldn't read such a record, so we've kept the layout.
-- **Should an entry that's dated in the future be held back?** The spec is silent. It's published at once, and a site that schedules entries leaves them out until they're due.
+None.
 
 ## Rules that must always hold
 1. My entry keeps its identifier, however I edit it, and even if I remove it and bring it back.
@@ -14,18 +11,21 @@
 5. A reader who has seen an entry learns that it was removed, however long they've been away.
 6. Every document is well-formed Atom, and nothing that I write in an entry can break out of it.
 7. Running again with the same input changes nothing, so a run that was cut short is safe to repeat.
+8. If I follow README.md in a new program of my own, it builds and writes my feed.
+9. A record that an earlier version gave me still opens, and my sealed pages come back byte for byte.
 
 ## Other rules
 - Content is every field of an entry but its id. Line-end style, the order or repetition of categories, and fractions of a second aren't changes. The order of authors is.
 - Ids are compared as they're spelled, as Atom requires.
 - On a feed's first run, an entry's updated time is its published time, or the time of the run if that's earlier. After that, whatever a run changes gets the time of the run, even a backdated entry.
+- An entry that's dated in the future is published at once. A site that schedules entries leaves them out until they're due.
 - If the clock hasn't passed the feed's last updated time, a run uses that time plus one second. So after a run whose clock was far ahead, times stay ahead until the clock catches up.
 - Once the feed's time is the last second of 9999, a run that would move it is refused, and any other is accepted.
-- A record that's found to be damaged is refused, and never repaired. A site then restores a backup, or starts a new record.
+- A record that's found to be damaged is refused, and never repaired. A site then restores a backup, or starts a new record. The record has no overall checksum.
 - The feed's own updated time moves when an entry or the feed's description changes, but not for a new page size. An archive page's is that of its newest entry or notice.
 - A page has its removal notices first, and then its entries from the most recently updated. Those of one run go by published time, and then by id.
 - A new version replaces one that's still on the current page, so no page has an id twice.
-- A removal always gets a notice, which takes a place on a page and is sealed like an entry.
+- A removal always gets a notice, which takes a place on a page and is sealed like an entry. It doesn't erase sealed text, so a site that must do that starts a new record and deletes the old pages.
 - A run with more changes than the current page holds seals the rest at once, removals first. Only readers who follow the archive links see those.
 - The feed's URL is http or https, with no query or fragment. It ends in a file name of letters, digits, dots, hyphens and underscores, which doesn't begin with a dot and isn't a sealed page's.
 - A feed may change anything but its id. Sealed pages keep their old title, author and names. Their links are relative, so they survive a move to a new host or folder. If the file name changes, their links to the current page need a redirect from the old one.
