@@ -1,5 +1,5 @@
 #!/usr/bin/env python3
-"""Follows README.md in a new program outside this project, as a site would.
+"""Follows README.md in a new program outside this project, as a site would, and runs tests/ there.
 
 The demo and the tests import the package where it stands, so they can't show that it works once
 it's added. `stet add` proves its guards, which takes about a minute after any change to the source.
@@ -7,6 +7,7 @@ it's added. `stet add` proves its guards, which takes about a minute after any c
 
 import re
 import shlex
+import shutil
 import subprocess
 import tempfile
 import time
@@ -65,7 +66,17 @@ def check_example(program, site):
     assert files_in(site) == written, "a repeat changed the files"
 
 
+def check_interface(program):
+    """Runs every test of the public interface as the program's own, on the package that it added."""
+    shutil.copytree(PACKAGE / "tests", program / "tests")
+    for path in (program / "tests").rglob("*.tests"):
+        path.write_text(re.sub(r"(?m)^import stablefeed\b", "import feeds/stablefeed", path.read_text()))
+
+    run(program, "stet", "test", "tests")
+
+
 with tempfile.TemporaryDirectory() as temporary:
     program = Path(temporary) / "program"
     make_program(program)
     check_example(program, Path(temporary) / "site")
+    check_interface(program)
