@@ -1,7 +1,7 @@
 // The terms in which `publish` states its claims. Nothing here is built.
 
 import json
-import /stablefeed { Document, Publication }
+import ../stablefeed { Document, Publication }
 import ./archive { Page }
 import ./entry { Entry, has_valid_content, is_content_of }
 import ./feed { Feed, is_header_of, is_valid_feed }
