@@ -2,7 +2,7 @@
 
 A Stet package that writes a site's entries as an Atom feed with linked archive pages (RFC 4287, RFC 5005). Old pages stay fixed, while corrections and removal notices (RFC 6721) reach readers by way of the current page. It reads no files and no clock: you pass everything in, and save what comes back.
 
-Add it with `stet add PATH/TO/THIS/FOLDER feeds/stablefeed`, and call `publish`. If your package.stet has limits, this example needs `may edit feed-record.json, public` there.
+Add it with `stet add PATH/TO/THIS/FOLDER feeds/stablefeed`, and call `publish`. Adding it takes about a minute the first time, while Stet checks its proofs. If your package.stet has limits, this example needs `may edit feed-record.json, public` there.
 
 ```stet
 import io
@@ -65,6 +65,7 @@ The proofs stop at the layout in src/markup.stet, and take the code's word for w
 - That a reader who resolves the links ends up with the latest version of every entry, and every removal, whether new or returning, on a site that's edited at random. That also covers `changed` and `removed`, that no page has an id twice, and that the order of the entries makes no difference.
 - That a sealed page gets a plain file name of its own, even after a record is lost. A name that wasn't plain would panic.
 - That a record which the first version saved is still read, and that the demo survives crashes.
+- That a new program outside this project can add the package, and build and run the example above. test/new_program.py takes the command, the access and the example from this page, and then runs all of tests/ in that program.
 
 ## What's checked on each run
 A record is refused as damaged unless:
