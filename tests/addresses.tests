@@ -15,3 +15,22 @@ test "a feed can be served from a host whose name isn't ASCII" {
   expect links["self"] == feed.url
   expect links["prev-archive"] == "https://bücher.example/{sealed.name}"
 }
+
+// None of these ends a host, or begins a query or a fragment.
+const pieces: List<Text> = [
+  "a", "7", ".", "-", "_", "é", "雪", "%41", "%", ":", "@", "[", "]", "|", " ", "\\", "<", "&",
+]
+
+type Choices = List<u8> where it.size <= 3
+
+fn spelled(choices: [u8]) -> Text { choices.map(choice => pieces[choice % pieces.size]).join("") }
+
+fn is_accepted(feed: Feed) -> Bool {
+  _ = publish(feed, [], none, minute(10)) catch _ { return false }
+  true
+}
+
+test "a web address suits a feed's URL just when it suits a link" (host: Choices, folder: Choices) {
+  address = "https://{spelled(host)}x/{spelled(folder)}/feed.xml"
+  expect is_accepted(served_at(address)) == is_accepted(Feed { ..news(), link: address })
+}
