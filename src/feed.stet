@@ -66,7 +66,8 @@ fn split_url(text: Str) -> (Iri, FileName)? {
     folder + file_name == text and text.bytes.ends_with("/" + file_name)
   }
 
-  parts = try url.parse(try url.repair(text))
+  ascii = values.masked(text)
+  parts = try url.parse(ascii)
   scheme = try parts.normalized_scheme()
   if scheme != "http" and scheme != "https" { return none }
   if (try parts.raw_host).is_empty() or parts.path.is_empty() { return none }

@@ -123,7 +123,10 @@ fn is_xml_text(text: Str) -> Bool {
 }
 
 fn is_iri(text: Str) -> Bool {
-  // url.parse only takes ASCII. An IRI allows other characters just where a URI allows "_".
-  ascii = text.bytes.map(byte => if byte < 128 { byte } else { u8('_') }).utf8_lossy()
-  is_xml_text(text) and url.parse(ascii)?.raw_scheme is not none
+  is_xml_text(text) and url.parse(masked(text))?.raw_scheme is not none
+}
+
+// An IRI as url.parse can take it, which is in ASCII. Other characters go where a URI allows "_".
+pub fn masked(iri: Str) -> Text {
+  iri.bytes.map(byte => if byte < 128 { byte } else { u8('_') }).utf8_lossy()
 }
