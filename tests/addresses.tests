@@ -34,3 +34,9 @@ test "a web address suits a feed's URL just when it suits a link" (host: Choices
   address = "https://{spelled(host)}x/{spelled(folder)}/feed.xml"
   expect is_accepted(served_at(address)) == is_accepted(Feed { ..news(), link: address })
 }
+
+test "a feed whose file name is long can still save its sealed pages" {
+  feed = served_at("https://example.com/{"a".repeat(230)}.xml")
+  documents = publish(feed, [post(1), post(2)], none, minute(10)).documents
+  expect documents.size == 2 and documents.all(document => document.name.size <= 255)
+}
