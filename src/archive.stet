@@ -34,6 +34,7 @@ pub fn seal(
   claim result.end == end
     and result.xml == markup.archive_page(header, result.name, changes, previous)
   claim result.name != header.file_name
+  claim result.name.size <= 255
   claim is_written_from(result, changes, previous)
   claim is_sound(result, number, changes[changes.size - 1], previous)
 

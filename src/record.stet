@@ -143,6 +143,9 @@ pub fn Record.seal(edit self, page_size: PageSize) {
     @pages[i].xml == markup.archive_page(@header, @pages[i].name, @changes_on(i), @name_before(i))
   }
 
+  // A page keeps its name forever, so one that no disk can hold would stop every later run.
+  claim every i in old @pages.size..@pages.size { @pages[i].name.size <= 255 }
+
   claim if (old self).is_sound() { @is_sound() }
   claim if (old self).is_faithful() { @is_faithful() }
   claim every i in old @pages.size..@pages.size { @pages[i].name != @header.file_name }
