@@ -28,6 +28,7 @@ None.
 - A removal always gets a notice, which takes a place on a page and is sealed like an entry. It doesn't erase sealed text, so a site that must do that starts a new record and deletes the old pages.
 - A run with more changes than the current page holds seals the rest at once, removals first. Only readers who follow the archive links see those.
 - The feed's URL is http or https, with no query or fragment. It ends in a file name of letters, digits, dots, hyphens and underscores, which doesn't begin with a dot and isn't a sealed page's.
+- A sealed page is named after the feed's file, or after feed.xml if that would make its name longer than 255 bytes.
 - A feed may change anything but its id. Sealed pages keep their old title, author and names. Their links are relative, so they survive a move to a new host or folder. If the file name changes, their links to the current page need a redirect from the old one.
 - An archive page has no link to the next one, since adding that would change it.
 - A character that XML forbids, such as an escape code, is refused and not dropped. So are an empty author or category, and a time outside the years 0 to 9999.

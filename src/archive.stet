@@ -11,6 +11,9 @@ import ./markup
 
 const label_start = "  <fh:archive"
 
+// The most bytes that common file systems allow in a name.
+const longest_name = 255
+
 // The XML is kept as it was first written, so that not even a new version of this package changes
 // it.
 pub data Page {
@@ -39,7 +42,9 @@ pub fn seal(
   claim is_sound(result, number, changes[changes.size - 1], previous)
 
   unnamed = atom.archive_page(header, "", changes, previous)
-  name = with_suffix(header.file_name, suffix(number, unnamed))
+  ending = suffix(number, unnamed)
+  has_room = header.file_name.size + ending.size <= longest_name
+  name = with_suffix(if has_room { header.file_name } else { "feed.xml" }, ending)
   proof markup.archive_has_its_place(header, name, changes, previous)
   proof name_comes_out(header, name, changes, previous)
   Page { name, end, xml: atom.archive_page(header, name, changes, previous) }

@@ -40,3 +40,11 @@ test "a feed whose file name is long can still save its sealed pages" {
   documents = publish(feed, [post(1), post(2)], none, minute(10)).documents
   expect documents.size == 2 and documents.all(document => document.name.size <= 255)
 }
+
+test "a sealed page is named after the feed for as long as there's room" {
+  (size, start) = each((228, "aaaa"), (229, "feed-archive-1-"))
+  feed = served_at("https://example.com/{"a".repeat(size)}")
+  first = publish(feed, [post(1), post(2)], none, minute(10))
+  expect first.documents[0].name.starts_with(start)
+  expect publish(feed, [post(1), post(2)], first.record, minute(20)).documents == first.documents
+}
