@@ -49,3 +49,25 @@ test "crashes never break a link or lose a sealed page" {
   expect linked_pages()?.size == 2
     and io.list_names("public").count(name => name.ends_with(".xml")) == 3
 }
+
+// Cuts the power at each point of a run, and checks what readers then find.
+fn check_power_cuts() {
+  Disk.power_loss_after = each(0..20)
+  _ = main()
+  Disk.restart(each(0..40))
+  expect linked_pages() is not none
+}
+
+test "a power cut doesn't lose a linked page that an unfinished run left" {
+  write_posts([1, 2, 3, 4], "Post")
+  expect main() == 0
+  name = io.list_names("public").first_where(name => name != "feed.xml") else panic("one is sealed")
+  page = io.read("public/{name}")
+
+  // This is how things stand if that run was killed just after it put the sealed page in place.
+  io.remove("public/{name}")
+  io.save("public/feed.xml", "")
+  io.save("public/draft", page)
+  io.rename("public/draft", "public/{name}", durable: false)
+  check_power_cuts()
+}
