@@ -71,3 +71,14 @@ test "a power cut doesn't lose a linked page that an unfinished run left" {
   io.rename("public/draft", "public/{name}", durable: false)
   check_power_cuts()
 }
+
+test "wherever one run stops and the next loses power, no link is broken" {
+  write_posts([1, 2, 3], "Post")
+  expect main() == 0
+
+  write_posts([1, 2, 3, 4], "Post")
+  Fs.failing_changes = [each(0..25)]
+  _ = main()
+  Fs.failing_changes = []
+  check_power_cuts()
+}
