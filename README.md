@@ -34,7 +34,7 @@ fn main() {
 
 - **Pass all of your entries on every run,** in any order. One that's left out is removed. `publication.changed` and `publication.removed` list the ids that a run affects, so you can look before you save.
 - **Make each id from something that no edit changes,** such as a row's number. It's an absolute URI, and a different id is a different entry.
-- **Save the record first, and then the documents in order,** one run at a time. Each run returns every page, so the next one makes up for a crash. A document that `is_sealed` needn't be written again.
+- **Save the record first, and then the documents in order,** one run at a time. Each run returns every page, so the next one makes up for a crash. You can skip a document that `is_sealed` if its file exists. Then sync the folder before you save the current page, as the demo does, or a power cut could leave a link to a missing page.
 - **Keep the record, and don't edit or serve it.** It holds the sealed pages, so it's about twice the size of all the pages together. A run on 100,000 entries of 2 KB takes about 3 seconds, with a record of 520 MB and a few GB of memory.
 
 An entry can also have a `link`, a `summary`, `authors` and `categories`, and its body can be `:text(…)`. A feed can have a `subtitle`, a `link` and a `page_size`, which is 25 by default. Once the current page has twice `page_size` entries and notices, the oldest `page_size` are sealed into a page such as `feed-archive-1-5c0f3e9a71b2d846.xml`, in the same folder. A sealed page keeps the text of an entry that's later corrected or removed.

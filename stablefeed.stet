@@ -30,6 +30,7 @@ pub data Document {
   name: Text,
   xml: Text,
   // A sealed page never changes, so it can be cached forever, and needn't be written if it exists.
+  // If you skip one, sync its folder before you write the current page.
   is_sealed: Bool,
 }
 

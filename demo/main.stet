@@ -25,6 +25,9 @@ fn main() {
   io.make_folders("public")
   for document in publication.documents {
     path: Path = "public/{document.name}"
+
+    // A page that's skipped may have been left by a crash, with its name not yet on the disk.
+    if not document.is_sealed { io.sync_parent(path) }
     if not (document.is_sealed and io.exists(path)) { io.save(path, document.xml) }
   }
 
