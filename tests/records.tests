@@ -60,6 +60,19 @@ test "a record is refused if readers would prefer an entry to its removal" {
   )
 }
 
+test "a record is refused if a correction is dated before a version that it replaced" {
+  // The record has dropped the version of minute 2, but a subscriber still has it.
+  first = publish(news(), [post(1), post(2)], none, minute(10)).record
+  second = publish(news(), [post(1), post(2, "Corrected")], first, minute(11)).record
+  record = second.replace(`"at":660`, `"at":6`)
+  expect publish(news(), [], record, minute(20)) fails :damaged_record(_)
+}
+
+test "a record is refused if a page would be dated before one of its entries" {
+  record = kept.replace(`"urn:post:6","at":1800`, `"urn:post:6","at":1700`)
+  expect repeat_run(record) fails :damaged_record(_)
+}
+
 test "a record is refused if any character of its sealed pages is lost or changed" {
   start = kept.bytes.find_bytes(`"pages":`) else panic("the record has pages")
   replacement = each("", "7")
