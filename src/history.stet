@@ -27,6 +27,13 @@ pub spec fn latest_wins(history: [Change]) -> Bool {
   }
 }
 
+// No change is dated before one that it follows, so a page's last change is its newest.
+pub spec fn is_oldest_first(history: [Change]) -> Bool {
+  every later, change in history {
+    every earlier in 0..later { history[earlier].at <= change.at }
+  }
+}
+
 // Returns an id whose last change readers wouldn't pick, if there is one.
 pub fn misordered_id(history: [Change]) -> Iri? {
   claim (result is none) == latest_wins(history)

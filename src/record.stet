@@ -7,7 +7,9 @@ import ./archive { Page }
 import ./atom
 import ./entry { Content }
 import ./feed { FileName, Header, PageSize }
-import ./history { Change, differences, extend, latest, latest_wins, misordered_id, shown }
+import ./history {
+  Change, differences, extend, is_oldest_first, latest, latest_wins, misordered_id, shown,
+}
 import ./markup
 import ./problem { Problem }
 import ./values { Iri, Time }
@@ -205,7 +207,7 @@ pub spec fn Record.follows(self, before: Record) -> Bool {
 // What's checked of a record that's read.
 pub spec fn Record.is_sound(self) -> Bool {
   opaque
-  latest_wins(@history) and @has_sound_pages()
+  latest_wins(@history) and is_oldest_first(@history) and @has_sound_pages()
 }
 
 spec fn Record.has_sound_pages(self) -> Bool {
