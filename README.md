@@ -69,7 +69,7 @@ The proofs stop at the layout in src/markup.stet, and take the code's word for w
 
 ## What's checked on each run
 A record is refused as damaged unless:
-- Its fields are valid, and each entry's last change has that entry's latest time.
+- Its fields are valid, its changes are in order of time, and each entry's last change has that entry's latest time.
 - Each sealed page matches the number and the hash in its name, links to the page before it, and has the id and time of the last change that the record puts on it.
 
 It's proved that `publish` makes these checks. That they catch damage is tested, by losing or changing each ASCII character of a record in turn.

@@ -49,6 +49,19 @@ pub fn misordered_id(history: [Change]) -> Iri? {
   none
 }
 
+// Returns the id of a change that's dated before the one that it follows, if there is one.
+pub fn backdated_id(history: [Change]) -> Iri? {
+  claim (result is none) == is_oldest_first(history)
+
+  for position, change in history {
+    invariant is_oldest_first(history[..position])
+
+    if position > 0 and change.at < history[position - 1].at { return change.id }
+  }
+
+  none
+}
+
 // Returns the changes that bring a history up to the wanted entries, in the order to publish them.
 pub fn differences(history: [Change], wanted: Map<Iri, Content>, at: Time) -> List<Change> {
   claim every change in result {
@@ -59,6 +72,10 @@ pub fn differences(history: [Change], wanted: Map<Iri, Content>, at: Time) -> Li
 
   claim every id: Iri {
     if shown(history, id) != wanted.get(id) { has_id(result, id) }
+  }
+
+  claim every later, change in result {
+    every earlier in 0..later { date_of(result[earlier]) <= date_of(change) }
   }
 
   positions = latest_positions(history)
@@ -87,9 +104,12 @@ pub fn differences(history: [Change], wanted: Map<Iri, Content>, at: Time) -> Li
 
   // The newest entries go last, where they stay on the current page the longest. The id settles
   // ties, so that the order in which a site lists its entries makes no difference.
-  changes.sort_by(change => (change.content?.published else Int.min_value(), change.id[..]))
+  changes.sort_by(change => (date_of(change), change.id[..]))
   changes
 }
+
+// A removal has no date, and goes before any entry.
+fn date_of(change: Change) -> Int { change.content?.published else Int.min_value() }
 
 // Adds fresh changes to a history, and drops those that they replace, apart from the first
 // `sealed`, which are on sealed pages.
@@ -100,6 +120,8 @@ pub fn extend(edit history: List<Change>, sealed: Size, fresh: [Change]) {
   claim every id: Iri {
     latest(history, id) == (latest(fresh, id) else latest(old history, id))
   }
+
+  claim if is_oldest_first(old history + fresh) { is_oldest_first(history) }
 
   replaced = Set.of(fresh.map(change => change.id))
   var current = history.split_off(sealed)

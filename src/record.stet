@@ -8,7 +8,8 @@ import ./atom
 import ./entry { Content }
 import ./feed { FileName, Header, PageSize }
 import ./history {
-  Change, differences, extend, is_oldest_first, latest, latest_wins, misordered_id, shown,
+  Change, backdated_id, differences, extend, is_oldest_first, latest, latest_wins, misordered_id,
+  shown,
 }
 import ./markup
 import ./problem { Problem }
@@ -42,6 +43,10 @@ pub fn Record.read(saved: Str) -> Record fails Problem {
     fail Problem.damaged_record("the last change to {id} doesn't have the latest time")
   }
 
+  if backdated_id(record.history) is some(id) {
+    fail Problem.damaged_record("a change to {id} is dated before the change that it follows")
+  }
+
   for i, page in record.pages {
     newest = record.history[page.end - 1]
     if not archive.is_intact(page, i + 1, newest, record.pages.get(i - 1)?.name) {
@@ -56,7 +61,7 @@ pub fn Record.read(saved: Str) -> Record fails Problem {
 // catalog doesn't all look new.
 pub fn Record.first(take header: Header, wanted: Map<Iri, Content>, now: Time) -> Record {
   claim every id: Iri { shown(result.history, id) == wanted.get(id) }
-  claim latest_wins(result.history)
+  claim latest_wins(result.history) and is_oldest_first(result.history)
   claim result.header == old header and result.updated == now and result.pages.is_empty()
   claim every change in result.history {
     change.content is some(content) and change.at == min(content.published, now)

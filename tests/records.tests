@@ -70,7 +70,9 @@ test "a record is refused if a correction is dated before a version that it repl
 
 test "a record is refused if a page would be dated before one of its entries" {
   record = kept.replace(`"urn:post:6","at":1800`, `"urn:post:6","at":1700`)
-  expect repeat_run(record) fails :damaged_record(_)
+  expect repeat_run(record) fails :damaged_record(
+    "a change to urn:post:6 is dated before the change that it follows"
+  )
 }
 
 test "a record is refused if any character of its sealed pages is lost or changed" {
