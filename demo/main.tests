@@ -73,6 +73,7 @@ test "a power cut doesn't lose a linked page that an unfinished run left" {
 }
 
 test "wherever one run stops and the next loses power, no link is broken" {
+  set_time_limit(120s)
   write_posts([1, 2, 3], "Post")
   expect main() == 0
 

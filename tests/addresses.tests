@@ -42,9 +42,9 @@ test "a feed whose file name is long can still save its sealed pages" {
 }
 
 test "a sealed page is named after the feed for as long as there's room" {
-  (size, start) = each((228, "aaaa"), (229, "feed-archive-1-"))
-  feed = served_at("https://example.com/{"a".repeat(size)}")
+  (size, start, end) = each((223, "aaaa", ".atom"), (224, "feed-archive-1-", ".xml"))
+  feed = served_at("https://example.com/{"a".repeat(size)}.atom")
   first = publish(feed, [post(1), post(2)], none, minute(10))
-  expect first.documents[0].name.starts_with(start)
+  expect first.documents[0].name.starts_with(start) and first.documents[0].name.ends_with(end)
   expect publish(feed, [post(1), post(2)], first.record, minute(20)).documents == first.documents
 }

@@ -50,6 +50,12 @@ test "sealed pages outlast a new title, address and page size" {
   expect run.documents[3].name.starts_with("all-archive-4-")
 }
 
+test "by default the first 25 entries are sealed when there are 50" {
+  (count, sizes) = each((49, "49"), (50, "25 25"))
+  run = publish(news(), posts(count), none, minute(99))
+  expect run.documents.map(page => "{page.xml.count("<entry>")}").join(" ") == sizes
+}
+
 test "the largest page size seals nothing" {
   run = publish(Feed { ..news(), page_size: Int.max_value() }, posts(3), none, minute(10))
   expect layout(run) == "3 2 1"

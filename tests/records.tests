@@ -45,6 +45,14 @@ test "a record that an earlier version saved is still read" {
   ]
 }
 
+test "a record is still read if an id isn't strictly a URI" {
+  // Earlier versions accepted these, so a stricter Iri would take their records for damaged ones.
+  id = "urn:post:6" + each("|", "^", "\{}", "[1]", "?a=%", "#a#b", "\u{85}", "\u{fffd}")
+  record = kept.replace(`"urn:post:6"`, "\"{id}\"")
+  entries = kept_entries()[..4] + [Entry { ..post(6), id }]
+  expect publish(Feed { ..news(), page_size: 2 }, entries, record, minute(40)).record == record
+}
+
 test "a record is refused if readers would prefer an old version to its correction" {
   // The sealed version's time is 60, so this is a tie or worse.
   record = kept.replace(`"urn:post:1","at":1800`, `"urn:post:1","at":` + each("60", "59"))
