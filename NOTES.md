@@ -21,7 +21,7 @@ None.
 - An entry that's dated in the future is published at once. A site that schedules entries leaves them out until they're due.
 - If the clock hasn't passed the feed's last updated time, a run uses that time plus one second. So after a run whose clock was far ahead, times stay ahead until the clock catches up.
 - Once the feed's time is the last second of 9999, a run that would move it is refused, and any other is accepted.
-- A record that's found to be damaged is refused, and never repaired. A site then restores a backup, or starts a new record. The record has no overall checksum.
+- A record that's found to be damaged is refused, and never repaired. A site then restores a backup, or starts a new record as README.md describes. The record has no overall checksum.
 - The feed's own updated time moves when an entry or the feed's description changes, but not for a new page size. An archive page's is that of its newest entry or notice.
 - A page has its removal notices first, and then its entries from the most recently updated. Those of one run go by published time, and then by id.
 - A new version replaces one that's still on the current page, so no page has an id twice.

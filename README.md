@@ -41,6 +41,15 @@ An entry can also have a `link`, a `summary`, `authors` and `categories`, and it
 
 `publish` fails with a `Problem`, whose text says what's wrong, if a field is invalid, two entries share an id, or the record is damaged or is another feed's.
 
+## If you lose the record
+Restore the newest backup. Subscribers may then keep an entry that was added and removed since, or an edit that was made and undone since.
+
+If you start a new record instead, as you must to erase sealed text, one run isn't enough. It would date each entry by its published time, and have no removal notices, so subscribers would keep what they have. Make two runs:
+1. With no record, pass only an entry with an empty title under each id that you've removed, if there are any. You needn't save anything.
+2. With the record from that run, pass your real entries, and save the result as usual.
+
+Every entry then counts as updated now, and each of those ids gets a notice. That reaches subscribers so long as your clock has passed the old feed's updated time.
+
 ## The demo
 demo/main.stet publishes the posts in a JSON file. Edit or delete a post, and run it again to see what changes in public/.
 
@@ -64,7 +73,7 @@ The proofs stop at the layout in src/markup.stet, and take the code's word for w
 - Which texts count as an absolute URI or a feed's URL, and what a refusal says.
 - That a reader who resolves the links ends up with the latest version of every entry, and every removal, whether new or returning, on a site that's edited at random. That also covers `changed` and `removed`, that no page has an id twice, and that the order of the entries makes no difference.
 - That a sealed page gets a plain file name of its own, even after a record is lost. A name that wasn't plain would panic.
-- That a record which the first version saved is still read, and that the demo survives crashes.
+- That a record which the first version saved is still read, that the two runs above bring subscribers up to date, and that the demo survives crashes and power cuts.
 - That a new program outside this project can add the package, and build and run the example above. test/new_program.py takes the command, the access and the example from this page, and then runs all of tests/ in that program.
 
 ## What's checked on each run

@@ -151,3 +151,18 @@ test "if damage to the rest of a record is accepted, readers still get the right
     expect after_reading(subscriber, run).surviving() == subscriber.surviving()
   }
 }
+
+test "a new record that's started as README.md says brings subscribers up to date" {
+  feed = Feed { ..news(), page_size: each(1, 25) }
+  lost = publish(feed, [post(1), post(2, "Secret"), post(3, "Secret"), post(4)], none, minute(10))
+  subscriber = after_reading(Reader {}, lost)
+
+  stand_ins = publish(feed, [post(2, ""), post(3, "")], none, minute(20))
+  entries = [post(1, "Corrected"), post(4)]
+  run = publish(feed, entries, stand_ins.record, minute(20))
+
+  // An entry with neither a link nor a body is published with empty content.
+  expect after_reading(subscriber, run).surviving()
+    == Map.of(entries, entry => (entry.id, Entry { ..entry, body: :text("") }))
+  expect not run.record.contains("Secret")
+}
