@@ -1,7 +1,10 @@
 # Notes
 
 ## Open questions
-None.
+- **Should a large run keep its removals and corrections on the current page?** Today it seals what doesn't fit at once, removals first. With 49 entries on a default page, a run that removes one and adds 26 never shows the notice there. Readers who follow the links get it, but those who only fetch the current page don't. The alternative is to seal none of a run's changes until a later run that changes something, and let the page grow meanwhile.
+- **Should ids and links have to be strict IRIs, as Atom asks?** Today `urn:a|b`, `https://a.example/?q={}`, a C1 control character and a `javascript:` link are all accepted, and may be sealed. A validator would object to the first three. Refusing them would make a site that has such an id change it, against rule 1, unless only new ids were checked.
+- **Should a run be refused if the clock has leapt ahead?** Today one edit with the clock in 2984 dates every later change in 2984, and no run can undo that. The package can't tell a leap from a quiet spell, so this would need a limit from the site.
+- **Should one call start a feed again?** A first run dates entries by their published times and knows of no removals, so README.md has a site make two runs after a lost record. The alternative is an option that takes the removed ids.
 
 ## Rules that must always hold
 1. My entry keeps its identifier, however I edit it, and even if I remove it and bring it back.

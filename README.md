@@ -1,6 +1,6 @@
 # stablefeed
 
-A Stet package that writes a site's entries as an Atom feed with linked archive pages (RFC 4287, RFC 5005). Old pages stay fixed, while corrections and removal notices (RFC 6721) reach readers by way of the current page. It reads no files and no clock: you pass everything in, and save what comes back.
+A Stet package that writes a site's entries as an Atom feed with linked archive pages (RFC 4287, RFC 5005). Old pages stay fixed, while corrections and removal notices (RFC 6721) reach readers who follow the links from the current page. It reads no files and no clock: you pass everything in, and save what comes back.
 
 Add it with `stet add PATH/TO/THIS/FOLDER feeds/stablefeed`, and call `publish`. Adding it takes about a minute the first time, while Stet checks its proofs. If your package.stet has limits, this example needs `may edit feed-record.json, public` there.
 
@@ -37,7 +37,7 @@ fn main() {
 - **Save the record first, and then the documents in order,** one run at a time. Each run returns every page, so the next one makes up for a crash. You can skip a document that `is_sealed` if its file exists. Then sync the folder before you save the current page, as the demo does, or a power cut could leave a link to a missing page.
 - **Keep the record, and don't edit or serve it.** It holds the sealed pages, so it's about twice the size of all the pages together. A run on 100,000 entries of 2 KB takes about 3 seconds, with a record of 520 MB and a few GB of memory.
 
-An entry can also have a `link`, a `summary`, `authors` and `categories`, and its body can be `:text(…)`. A feed can have a `subtitle`, a `link` and a `page_size`, which is 25 by default. Once the current page has twice `page_size` entries and notices, the oldest `page_size` are sealed into a page such as `feed-archive-1-5c0f3e9a71b2d846.xml`, in the same folder. A sealed page keeps the text of an entry that's later corrected or removed.
+An entry can also have a `link`, a `summary`, `authors` and `categories`, and its body can be `:text(…)`. A feed can have a `subtitle`, a `link` and a `page_size`, which is 25 by default. Once the current page has twice `page_size` entries and notices, the oldest `page_size` are sealed into a page such as `feed-archive-1-5c0f3e9a71b2d846.xml`, in the same folder. A sealed page keeps the text of an entry that's later corrected or removed. If one run makes more than `page_size` changes, some may be sealed at once, and a reader who only fetches the current page never sees those.
 
 `publish` fails with a `Problem`, whose text says what's wrong, if a field is invalid, two entries share an id, or the record is damaged or is another feed's.
 
@@ -58,9 +58,9 @@ demo/main.stet publishes the posts in a JSON file. Edit or delete a post, and ru
 
 ## What's proved
 These are claims on `publish` and the functions that it calls, and laws in proved.stet. Those about a previous record suppose that it's just as a run returned it.
-- **Sealed pages.** The next run returns every sealed page with the same name and bytes, whatever it's given along with the record, unless it fails.
+- **Sealed pages.** The next run returns every sealed page with the same name and bytes, whatever it's given along with the record, unless it fails. A new page's name has at most 255 bytes.
 - **Entries.** In the new record, the latest version under each id is the entry that you passed, and every other entry is removed. Each field of an entry and of the feed's description is kept as you gave it, apart from line ends, fractions of a second, and the order and repetition of categories.
-- **Times.** An entry whose content is the same keeps its time. After the first run, one that's added, edited or removed gets a version or a notice that's later than all before it. So the latest version is always the one with the latest time, with no ties.
+- **Times.** An entry whose content is the same keeps its time. After the first run, one that's added, edited or removed gets a version or a notice that's later than all before it. So the latest version is always the one with the latest time, with no ties. The record's changes are in order of time.
 - **Reach.** The current page is written from the feed that you passed and the changes that aren't sealed. Each document links to the one before it, and every version and notice in the record is written in full in one of them, so long as no earlier record was damaged.
 - **The XML.** A page is written exactly as src/markup.stet lays it out, with each field in its place, and every text, id and link escaped. Escaped text can't open a tag or end its quotes, and unescapes to what it was.
 - **Acceptance.** Invalid input is refused, and valid input is accepted on a first run. It's accepted on a later one too, unless the record is another feed's, the feed's URL names a sealed page, or the feed's time has reached the end of the year 9999. The record that a run returns is never refused as damaged.
@@ -70,7 +70,7 @@ These are claims on `publish` and the functions that it calls, and laws in prove
 ## What's only tested
 The proofs stop at the layout in src/markup.stet, and take the code's word for what a valid URI is. These are tested:
 - That this layout is well-formed Atom from which every field reads back, by exact examples and by a strict parser on generated feeds and entries. Python's XML parser also reads the demo's pages. No real feed reader or Atom validator has been tried.
-- Which texts count as an absolute URI or a feed's URL, and what a refusal says.
+- Which texts count as an absolute URI or a feed's URL, and what a refusal says. That check is looser than RFC 3987, and lets through characters such as `|` and `{`.
 - That a reader who resolves the links ends up with the latest version of every entry, and every removal, whether new or returning, on a site that's edited at random. That also covers `changed` and `removed`, that no page has an id twice, and that the order of the entries makes no difference.
 - That a sealed page gets a plain file name of its own, even after a record is lost. A name that wasn't plain would panic.
 - That a record which the first version saved is still read, that the two runs above bring subscribers up to date, and that the demo survives crashes and power cuts.
@@ -83,4 +83,8 @@ A record is refused as damaged unless:
 
 It's proved that `publish` makes these checks. That they catch damage is tested, by losing or changing each ASCII character of a record in turn.
 
-They don't notice all damage. If an entry's saved text, id or time is changed to another that's valid, its time may move with no edit, and a removal notice may be lost or name the wrong id. If the newest pages are taken out whole, or an older record is restored, it reads as if they had never been sealed. If the last page's boundary is moved back, some of its entries may be repeated on the next page.
+They don't notice all damage:
+- If an entry's saved text, id or time is changed to another that's valid, its time may move with no edit, and a removal notice may be lost or name the wrong id. If a correction or a notice is dated back, but stays in order, subscribers may keep the old text.
+- If the feed's own time is moved forward, every later change is dated after that.
+- If the newest pages are taken out whole, or an older record is restored, it reads as if they had never been sealed.
+- If the last page's boundary is moved back, some of its entries may be repeated on the next page, even beside their own corrections or notices.

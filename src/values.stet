@@ -8,7 +8,8 @@ import url
 // Text that any XML parser reads back exactly, once it's escaped.
 pub type XmlText = Text where is_xml_text(it)
 
-// An absolute IRI, which is a URI that may also hold characters outside ASCII.
+// An absolute IRI, which is a URI that may also hold characters outside ASCII. The check is looser
+// than RFC 3987, and records rely on that.
 pub type Iri = Text where is_iri(it)
 
 // Seconds since 1970, within the years 0 to 9999 that Atom can write. Many readers drop a fraction
