@@ -54,8 +54,6 @@ pub fn backdated_id(history: [Change]) -> Iri? {
   claim (result is none) == is_oldest_first(history)
 
   for position, change in history {
-    invariant is_oldest_first(history[..position])
-
     if position > 0 and change.at < history[position - 1].at { return change.id }
   }
 
