@@ -19,6 +19,7 @@ import ./src/values { Iri, Time }
 
 pub type Feed = feed.Feed
 pub type PageSize = feed.PageSize
+pub type HoldSeconds = feed.HoldSeconds
 pub type Entry = entry.Entry
 pub type Body = entry.Body
 pub type Problem = problem.Problem
@@ -133,13 +134,13 @@ fn next_record(feed: Feed, entries: [Entry], previous: Str?, now: Moment) -> (Re
 
   saved = previous else {
     var record = Record.first(header, wanted, at)
-    record.seal(feed.page_size)
+    record.seal(feed.page_size, feed.hold_seconds)
     return (record, record.history)
   }
 
   var record = Record.read(saved)
   changes = record.update(header, wanted, at)
-  record.seal(feed.page_size)
+  record.seal(feed.page_size, feed.hold_seconds)
   (record, changes)
 }
 
@@ -203,5 +204,5 @@ spec fn is_up_to_date(record: Record, feed: Feed, entries: [Entry]) -> Bool {
     and contents_by_id(entries) returns wanted
     and (every id: Iri { shown(record.history, id) == wanted.get(id) })
     and (every page in record.pages { page.name != header.file_name })
-    and record.history.size - record.sealed_count() < 2 * feed.page_size
+    and record.fits_from(record.sealed_count(), feed.page_size, feed.hold_seconds)
 }

@@ -6,8 +6,14 @@ with Fs, Disk, FileInfo, FileControl = FakeDisk.new(),
   Console = FakeStdout.new(),
   Log = FakeLog.new()
 
-fn write_posts(numbers: [Int], title: Str) {
-  posts = numbers.map(number => Post { number, date: Moment.from_seconds(number), title, html: "" })
+fn write_posts(numbers: [Int], corrected: [Int] = []) {
+  posts = numbers.map(number => Post {
+    number,
+    date: Moment.from_seconds(number),
+    title: if corrected.has(number) { "Corrected" } else { "Post" },
+    html: "",
+  })
+
   io.save("posts.json", json.encode(posts))
 }
 
@@ -27,11 +33,12 @@ fn linked_pages() -> List<Text>? {
 }
 
 test "crashes never break a link or lose a sealed page" {
-  write_posts([1, 2, 3, 4], "Draft")
+  write_posts([1, 2, 3, 4, 5])
   expect main() == 0
   oldest = linked_pages()?.last() else panic("the first run seals a page")
 
-  write_posts([2, 3, 4, 5], "Final")
+  // Posts 3 and 4 aren't fresh, so this run has a page to seal.
+  write_posts([2, 3, 4, 5, 6], corrected: [2, 5])
   always(
     () => linked_pages()?.last() == oldest,
     () => {
@@ -59,7 +66,7 @@ fn check_power_cuts() {
 }
 
 test "a power cut doesn't lose a linked page that an unfinished run left" {
-  write_posts([1, 2, 3, 4], "Post")
+  write_posts([1, 2, 3, 4])
   expect main() == 0
   name = io.list_names("public").first_where(name => name != "feed.xml") else panic("one is sealed")
   page = io.read("public/{name}")
@@ -74,10 +81,10 @@ test "a power cut doesn't lose a linked page that an unfinished run left" {
 
 test "wherever one run stops and the next loses power, no link is broken" {
   set_time_limit(120s)
-  write_posts([1, 2, 3], "Post")
+  write_posts([1, 2, 3])
   expect main() == 0
 
-  write_posts([1, 2, 3, 4], "Post")
+  write_posts([1, 2, 3, 4])
   Fs.failing_changes = [each(0..25)]
   _ = main()
   Fs.failing_changes = []

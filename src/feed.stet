@@ -6,6 +6,7 @@ import ./values {
 }
 
 pub type PageSize = Int where it >= 1
+pub type HoldSeconds = Int where it >= 0
 
 pub data Feed {
   // An absolute URI that never changes, even if the feed moves, such as
@@ -20,8 +21,11 @@ pub data Feed {
   // The web page that the feed stands for, as an absolute URL.
   link: Text? = none,
   // How many entries and removal notices an archive page holds. The current page holds fewer than
-  // twice as many.
+  // twice as many, or fewer than 20 times as many while it's holding fresh ones.
   page_size: PageSize = 25,
+  // How long a version or a removal notice is fresh, and so is kept on the current page. This goes
+  // by the feed's updated time, and not by the clock.
+  hold_seconds: HoldSeconds = 86_400,
 }
 
 const file_name_bytes =

@@ -6,7 +6,7 @@ import json { Json }
 import ./archive { Page }
 import ./atom
 import ./entry { Content }
-import ./feed { FileName, Header, PageSize }
+import ./feed { FileName, Header, HoldSeconds, PageSize }
 import ./history {
   Change, backdated_id, differences, extend, is_oldest_first, latest, latest_wins, misordered_id,
   shown,
@@ -14,6 +14,9 @@ import ./history {
 import ./markup
 import ./problem { Problem }
 import ./values { Iri, Time }
+
+// Readers refuse huge feeds, so no hold lets the current page grow to this many pages' worth.
+const ceiling_in_pages = 20
 
 pub type Record {
   pub readonly header: Header,
@@ -137,12 +140,12 @@ pub fn Record.update(
   changes
 }
 
-// Seals the oldest changes for as long as that leaves a full page, since most readers only ever
-// fetch the current one.
-pub fn Record.seal(edit self, page_size: PageSize) {
+// Seals the oldest changes for as long as that leaves a full page and, below the ceiling, all
+// that's fresh, since most readers only ever fetch the current page.
+pub fn Record.seal(edit self, page_size: PageSize, hold_seconds: HoldSeconds) {
   claim @history == old @history and @header == old @header and @updated == old @updated
   claim @pages.size >= old @pages.size and @pages[..old @pages.size] == old @pages
-  claim @history.size - @sealed_count() < 2 * page_size
+  claim @fits_from(@sealed_count(), page_size, hold_seconds)
   claim @pages == old @pages or @history.size - @sealed_count() >= page_size
 
   // Each new page has the changes that follow the page before it, and links to that page.
@@ -156,9 +159,11 @@ pub fn Record.seal(edit self, page_size: PageSize) {
   claim if (old self).is_sound() { @is_sound() }
   claim if (old self).is_faithful() { @is_faithful() }
   claim every i in old @pages.size..@pages.size { @pages[i].name != @header.file_name }
-  claim if @history.size - (old self).sealed_count() < 2 * page_size { self == old self }
+  claim if (old self).fits_from((old self).sealed_count(), page_size, hold_seconds) {
+    self == old self
+  }
 
-  while (@history.size - @sealed_count()) / 2 >= page_size {
+  while @has_page_to_seal(page_size, hold_seconds) {
     decreases @history.size - @sealed_count()
 
     start = @sealed_count()
@@ -166,6 +171,15 @@ pub fn Record.seal(edit self, page_size: PageSize) {
     page = archive.seal(@header, @pages.size + 1, @history[start..end], end, @newest_page_name())
     @pages.push(page)
   }
+}
+
+fn Record.has_page_to_seal(self, page_size: PageSize, hold_seconds: HoldSeconds) -> Bool {
+  claim result == not @fits_from(@sealed_count(), page_size, hold_seconds)
+
+  current = @history[@sealed_count()..]
+  if current.size / 2 < page_size { return false }
+  if current.size / ceiling_in_pages >= page_size { return true }
+  current[..page_size].all(change => @updated - change.at >= hold_seconds)
 }
 
 pub fn Record.current_page(self) -> Text {
@@ -184,6 +198,20 @@ pub spec fn Record.current_markup(self) -> [u8] {
   opaque
   newest = @pages.last() else return markup.current_page(@header, @updated, @history, none)
   markup.current_page(@header, @updated, @history[newest.end..], newest.name)
+}
+
+// The changes from this position on may all stay on the current page.
+pub spec fn Record.fits_from(self, start: Int, page_size: Int, hold_seconds: Int) -> Bool {
+  count = @history.size - start
+  is_held = any at, change in @history {
+    start <= at < start + page_size and @is_fresh(change, hold_seconds)
+  }
+
+  count < 20 * page_size and (count < 2 * page_size or is_held)
+}
+
+pub spec fn Record.is_fresh(self, change: Change, hold_seconds: Int) -> Bool {
+  @updated < change.at + hold_seconds
 }
 
 // Each entry is as old as its date, but no newer than the run.

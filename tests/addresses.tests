@@ -2,9 +2,9 @@
 
 import stablefeed { Feed, publish }
 import ./page { read_page }
-import ./sample { minute, news, post }
+import ./sample { minute, news, post, without_hold }
 
-fn served_at(address: Str) -> Feed { Feed { ..news(), url: address, page_size: 1 } }
+fn served_at(address: Str) -> Feed { Feed { ..without_hold(1), url: address } }
 
 test "a feed can be served from a host whose name isn't ASCII" {
   feed = served_at("https://bücher.example/feed.xml")

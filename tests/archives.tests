@@ -1,7 +1,7 @@
 import stablefeed { Document, Entry, Feed, Publication, publish }
-import ./sample { minute, news, post }
+import ./sample { minute, news, post, without_hold }
 
-fn small() -> Feed { Feed { ..news(), page_size: 2 } }
+fn small() -> Feed { without_hold(2) }
 
 fn posts(count: Size) -> List<Entry> { List.filled_by(count, i => post(i + 1)) }
 
@@ -43,7 +43,7 @@ test "a removal notice is sealed in its turn" {
 
 test "sealed pages outlast a new title, address and page size" {
   first = first_run(7)
-  moved = Feed { ..news(), title: "Latest", url: "https://example.org/all.atom", page_size: 1 }
+  moved = Feed { ..without_hold(1), title: "Latest", url: "https://example.org/all.atom" }
   run = publish(moved, posts(7), first.record, minute(20))
   expect layout(run) == "2 1 | 4 3 | 5 | 6 | 7" and run.documents[..2] == first.documents[..2]
   expect run.documents[2].xml.contains("\"prev-archive\" href=\"{first.documents[1].name}\"")
@@ -52,7 +52,19 @@ test "sealed pages outlast a new title, address and page size" {
 
 test "by default the first 25 entries are sealed when there are 50" {
   (count, sizes) = each((49, "49"), (50, "25 25"))
-  run = publish(news(), posts(count), none, minute(99))
+  run = publish(news(), posts(count), none, minute(99) + 24h)
+  expect run.documents.map(page => "{page.xml.count("<entry>")}").join(" ") == sizes
+}
+
+test "by default an entry is held on the current page for a day" {
+  feed = Feed { ..news(), page_size: 2 }
+  expect layout(publish(feed, posts(4), none, minute(2) + 24h - 1s)) == "4 3 2 1"
+  expect layout(publish(feed, posts(4), none, minute(2) + 24h)) == "2 1 | 4 3"
+}
+
+test "by default even fresh entries are sealed when there are 500" {
+  (count, sizes) = each((499, "499"), (500, "25 475"))
+  run = publish(news(), posts(count), none, minute(500))
   expect run.documents.map(page => "{page.xml.count("<entry>")}").join(" ") == sizes
 }
 

@@ -106,7 +106,8 @@ fn follow(feed: Feed, entry: Entry) {
   expect current.items == Map.of_pairs([(entry.id, version)])
 
   // This page is written from what was saved in the record.
-  second = publish(Feed { ..feed, page_size: 1 }, [entry, post(1)], first.record, minute(20))
+  sealing = Feed { ..feed, page_size: 1, hold_seconds: 0 }
+  second = publish(sealing, [entry, post(1)], first.record, minute(20))
   name = second.documents[0].name
   sealed = read_page(second.documents[0].xml)
   expect sealed.feed == Feed { ..feed, url: name } and sealed.updated == version.updated

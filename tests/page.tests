@@ -9,7 +9,7 @@ import ./xml { Element }
 pub data Seen { updated: Moment, entry: Entry? }
 
 pub data Page {
-  // Its url is the page's link to itself. A page doesn't give its size, so that's the default.
+  // Its url is the page's link to itself. A page gives no size or hold, so those are the defaults.
   feed: Feed,
   updated: Moment,
   is_archive: Bool,

@@ -3,7 +3,7 @@
 import stablefeed { Entry, Feed, publish }
 import ./page { read_page }
 import ./reader { Reader }
-import ./sample { minute, news, post }
+import ./sample { minute, post, without_hold }
 
 // There are few of each, so that steps often undo one another.
 type Number = Int where 0 <= it <= 6
@@ -33,7 +33,7 @@ type Edit =
 data Run { edits: List<Edit>, clock: Minute, is_read: Bool }
 
 data World {
-  feed: Feed = Feed { ..news(), page_size: 1 },
+  feed: Feed = without_hold(1),
   entries: Map<Text, Entry> = Map(),
   record: Text? = none,
   sealed: Map<Text, Text> = Map(),
@@ -86,7 +86,7 @@ fn play(runs: [Run]) {
 
     // The current page describes the feed as it is now.
     current = read_page(web[world.feed.url])
-    expect Feed { ..current.feed, page_size: world.feed.page_size } == world.feed
+    expect Feed { ..current.feed, page_size: world.feed.page_size, hold_seconds: 0 } == world.feed
     expect current.items.size < 2 * world.feed.page_size
 
     // Readers end up with just the site's entries, whether or not they've been here before.

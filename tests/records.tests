@@ -2,7 +2,7 @@
 
 import stablefeed { Entry, Feed, Publication, publish }
 import ./reader { Reader }
-import ./sample { minute, news, post }
+import ./sample { minute, news, post, without_hold }
 
 // The first version of this package wrote this record, so don't write it afresh. It has three runs:
 // at minute 10 posts 1 to 4, under another title and URL; at minute 20 post 5, and the removal of
@@ -25,7 +25,7 @@ fn kept_entries() -> List<Entry> {
 }
 
 fn repeat_run(record: Str) -> Publication {
-  publish(Feed { ..news(), page_size: 2 }, kept_entries(), record, minute(40))
+  publish(without_hold(2), kept_entries(), record, minute(40))
 }
 
 fn after_reading(take reader: Reader, run: Publication) -> Reader {
@@ -50,7 +50,7 @@ test "a record is still read if an id isn't strictly a URI" {
   id = "urn:post:6" + each("|", "^", "\{}", "[1]", "?a=%", "#a#b", "\u{85}", "\u{fffd}")
   record = kept.replace(`"urn:post:6"`, "\"{id}\"")
   entries = kept_entries()[..4] + [Entry { ..post(6), id }]
-  expect publish(Feed { ..news(), page_size: 2 }, entries, record, minute(40)).record == record
+  expect publish(without_hold(2), entries, record, minute(40)).record == record
 }
 
 test "a record is refused if readers would prefer an old version to its correction" {
@@ -107,7 +107,7 @@ test "a record is refused if it lacks a page that another links to" {
 
 test "text that imitates an archive page's label doesn't spoil a record" {
   page = repeat_run(kept).documents[0].xml
-  feed = Feed { ..news(), title: page, page_size: 1 }
+  feed = Feed { ..without_hold(1), title: page }
   entries = [post(1, page), post(2, page)]
   first = publish(feed, entries, none, minute(10))
   expect publish(feed, entries, first.record, minute(20)).documents == first.documents
@@ -118,7 +118,7 @@ test "a record is refused if a change would be on no page" {
   expect repeat_run(kept.replace(`"end":6`, each(`"end":7`, `"end":8`))) fails :damaged_record(_)
 
   // These have the same time as the one that's sealed, or else the same id.
-  feed = Feed { ..news(), page_size: 1 }
+  feed = without_hold(1)
   first = publish(feed, [post(1), post(2)], none, minute(0)).record
   second = publish(news(), [post(1, "Corrected"), post(2)], first, minute(20)).record
   record = each(first.replace(`"end":1`, `"end":2`), second.replace(`"end":1`, `"end":3`))
@@ -126,8 +126,7 @@ test "a record is refused if a change would be on no page" {
 }
 
 test "a record is refused if a sealed page comes from another record" {
-  other =
-    publish(Feed { ..news(), page_size: 2 }, List.filled_by(6, i => post(i + 1)), none, minute(10))
+  other = publish(without_hold(2), List.filled_by(6, i => post(i + 1)), none, minute(10))
   opening = `{"name":`
   var parts = kept.split_text(opening).list()
   parts[1] = other.record.split_text(opening).list()[1]
@@ -153,7 +152,7 @@ test "if damage to the rest of a record is accepted, readers still get the right
 }
 
 test "a new record that's started as README.md says brings subscribers up to date" {
-  feed = Feed { ..news(), page_size: each(1, 25) }
+  feed = Feed { ..news(), page_size: each(1, 25), hold_seconds: each(0, 86_400) }
   lost = publish(feed, [post(1), post(2, "Secret"), post(3, "Secret"), post(4)], none, minute(10))
   subscriber = after_reading(Reader {}, lost)
 
