@@ -1,24 +1,9 @@
-import stablefeed { Document, Entry, Feed, Publication, publish }
-import ./sample { minute, news, post, without_hold }
+import stablefeed { Feed, Publication, publish }
+import ./sample { layout, minute, news, post, posts, without_hold }
 
 fn small() -> Feed { without_hold(2) }
 
-fn posts(count: Size) -> List<Entry> { List.filled_by(count, i => post(i + 1)) }
-
 fn first_run(count: Size) -> Publication { publish(small(), posts(count), none, minute(10)) }
-
-// The numbers of the posts on each page, as in "2 1 | 5 4 3". A removal has a minus sign.
-fn layout(run: Publication) -> Text { run.documents.map(numbers_on).join(" | ") }
-
-fn numbers_on(document: Document) -> Text {
-  var numbers = List<Text>()
-  for line in document.xml.lines() {
-    if line.cut_text("<id>urn:post:").1 is some(rest) { numbers.push(rest.cut('<').0) }
-    if line.cut_text(`ref="urn:post:`).1 is some(rest) { numbers.push("-{rest.cut('"').0}") }
-  }
-
-  numbers.join(" ")
-}
 
 test "older entries are sealed once that leaves a full current page" {
   expect layout(first_run(0)) == ""

@@ -45,6 +45,27 @@ test "a record that an earlier version saved is still read" {
   ]
 }
 
+test "a hold changes nothing that an earlier version saved" {
+  feed = Feed { ..news(), page_size: 2 }
+  expect publish(feed, kept_entries(), kept, minute(40)) == repeat_run(kept)
+}
+
+test "with a hold of 0, runs return the bytes that an earlier version did" {
+  feed = without_hold(2)
+  earlier = Feed {
+    ..feed,
+    title: "Q&A",
+    url: "https://example.org/atom",
+    subtitle: "Old",
+    link: "https://example.org/",
+  }
+
+  full = kept_entries()[1]
+  first = publish(earlier, [post(1), post(2), full, post(4)], none, minute(10))
+  second = publish(feed, [post(1), full, post(4), post(5)], first.record, minute(20))
+  expect publish(feed, kept_entries(), second.record, minute(30)).record == kept
+}
+
 test "a record is still read if an id isn't strictly a URI" {
   // Earlier versions accepted these, so a stricter Iri would take their records for damaged ones.
   id = "urn:post:6" + each("|", "^", "\{}", "[1]", "?a=%", "#a#b", "\u{85}", "\u{fffd}")

@@ -1,8 +1,8 @@
 // A small site's first two days, as its owner would check them.
 
 import stablefeed { Document, Entry, Feed, Problem, Publication, publish }
-import time
 import ./page { Seen, read_page }
+import ./sample { january }
 
 const prefix = "tag:example.com,2027:news/"
 
@@ -14,10 +14,6 @@ fn harbor_news() -> Feed {
     url: "https://example.com/feed.xml",
     page_size: 2,
   }
-}
-
-fn january(day: Int) -> Moment {
-  time.parse("2027-01-{day.zero_pad(2)}T00:00:00Z") else panic("January has no day {day}")
 }
 
 fn story(number: Int, title: Str = "Story") -> Entry {
