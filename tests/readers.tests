@@ -1,7 +1,7 @@
 // Checks the rules from the outside, as a site is edited at random and readers come and go.
 
-import stablefeed { Entry, Feed, publish }
-import ./page { read_page }
+import stablefeed { Entry, Feed, HoldSeconds, publish }
+import ./page { Page, Seen, read_page }
 import ./reader { Reader }
 import ./sample { minute, post, without_hold }
 
@@ -23,10 +23,18 @@ type Version =
 type Minute = Int where 0 <= it <= 9
 type SmallPage = Int where 1 <= it <= 3
 
+table Hold | seconds: HoldSeconds {
+  off      | 0
+  brief    | 2
+  minutes  | 180
+  day      | 86_400
+}
+
 type Edit =
   | write(Number, Version)
   | remove(Number)
   | resize(SmallPage)
+  | hold(Hold)
   | move(Color)
   | rename(Color)
 
@@ -37,6 +45,8 @@ data World {
   entries: Map<Text, Entry> = Map(),
   record: Text? = none,
   sealed: Map<Text, Text> = Map(),
+  // What was on the current page after the last run.
+  current: Map<Text, Seen> = Map(),
   // What a reader who had never been here found after the last run.
   newcomer: Reader = Reader {},
   subscriber: Reader = Reader {},
@@ -65,9 +75,14 @@ fn World.apply(edit self, change: Edit) {
     :write(number, version) => @entries[draft(number).id] = draft(number, version)
     :remove(number) => _ = @entries.swap_remove(draft(number).id)
     :resize(size) => @feed.page_size = size
+    :hold(hold) => @feed.hold_seconds = hold.seconds
     :move(name) => @feed.url = "https://{name.name}.example/{name.name}/{name.name}.xml"
     :rename(name) => @feed.title = name.name
   }
+}
+
+fn is_fresh(seen: Seen, current: Page, hold_seconds: Int) -> Bool {
+  current.updated < seen.updated + Duration.from_seconds(hold_seconds)
 }
 
 fn play(runs: [Run]) {
@@ -86,8 +101,13 @@ fn play(runs: [Run]) {
 
     // The current page describes the feed as it is now.
     current = read_page(web[world.feed.url])
-    expect Feed { ..current.feed, page_size: world.feed.page_size, hold_seconds: 0 } == world.feed
-    expect current.items.size < 2 * world.feed.page_size
+    Feed { page_size, hold_seconds, .. } = world.feed
+    expect Feed { ..current.feed, page_size, hold_seconds } == world.feed
+
+    // It's only long if one of its oldest items is fresh.
+    oldest = current.items.values().sorted_by(seen => seen.updated)
+    is_held = oldest.first_items(page_size).any(seen => is_fresh(seen, current, hold_seconds))
+    expect current.items.size < page_size * if is_held { 20 } else { 2 }
 
     // Readers end up with just the site's entries, whether or not they've been here before.
     var newcomer = Reader {}
@@ -107,6 +127,16 @@ fn play(runs: [Run]) {
         after.updated > before.updated
       }
     }
+
+    // Nothing fresh is sealed, since this site is too small to reach the ceiling.
+    for id, seen in newcomer.entries {
+      was_sealed = world.newcomer.entries.get(id) == seen and not world.current.has(id)
+      if is_fresh(seen, current, hold_seconds) and not was_sealed {
+        expect current.items.get(id) == seen
+      }
+    }
+
+    world.current = current.items
 
     // The run says what it did.
     earlier = world.newcomer.surviving()
@@ -128,8 +158,9 @@ test "readers always catch up" (runs: List<Run>) {
 }
 
 test "a reader catches up after a long time away" {
+  hold = each(Hold.all)
   play(List.filled_by(60, i => Run {
-    edits: [:write(i % 7, Version.all[i % 9]), :remove(i * 3 % 5)],
+    edits: [:hold(hold), :write(i % 7, Version.all[i % 9]), :remove(i * 3 % 5)],
     clock: i % 10,
     is_read: i == 3 or i == 59,
   }))
