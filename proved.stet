@@ -49,8 +49,9 @@ pub fn repeated_run(previous: Str?, run: Run, now: Moment) -> (Publication, Publ
   (before, again)
 }
 
-// The last two laws are about the record that `publish` claims its documents are made from. That's
-// always sound, and it's faithful if each run since the first was given the record before it.
+// The last three laws are about the record that `publish` claims its documents are made from.
+// That's always sound, and it's faithful if each run since the first was given the record before
+// it.
 
 // Each document links to the one before it, so the current page leads to them all.
 pub proof fn links_reach_every_page(publication: Publication, record: Record) {
@@ -88,5 +89,36 @@ pub proof fn pages_have_every_change(publication: Publication, record: Record) {
     any document in publication.documents { has_part(document.xml, item(change)) }
   } by {
     change_is_on_a_page(record, at)
+  }
+}
+
+// A fresh change that no earlier run sealed is written in full on the current page, unless 19
+// pages' worth of changes follow it. `start` is how many changes the previous record had sealed.
+pub proof fn current_page_has_fresh_changes(
+  publication: Publication,
+  record: Record,
+  feed: Feed,
+  start: Size,
+) {
+  require is_made_from(publication, record)
+  require record.holds_fresh_from(start, feed.page_size, feed.hold_seconds)
+
+  spec current = publication.documents[record.pages.size]
+
+  claim every at in start..record.history.size {
+    record.updated - record.history[at].at >= feed.hold_seconds
+      or record.history[at + 1..].size >= 19 * feed.page_size
+      or has_part(current.xml, item(record.history[at]))
+  } by {
+    sealed = record.sealed_count()
+    if at >= sealed {
+      markup.current_page_has(
+        record.header,
+        record.updated,
+        record.history[sealed..],
+        record.pages.last()?.name,
+        at - sealed,
+      )
+    }
   }
 }

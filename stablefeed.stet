@@ -12,8 +12,8 @@ import ./src/history { Change, shown }
 import ./src/problem
 import ./src/record { Record }
 import ./src/rules {
-  are_valid_entries, can_carry_on, carries_on, is_made_from, is_sound_record, is_valid_input, shows,
-  starts_with_pages,
+  are_valid_entries, can_carry_on, carries_on, is_made_from, is_sealed_for, is_sound_record,
+  is_valid_input, shows, starts_with_pages,
 }
 import ./src/values { Iri, Time }
 
@@ -54,12 +54,14 @@ pub data Publication {
 pub fn publish(feed: Feed, entries: [Entry], previous: Str?, now: Moment) -> Publication
     fails Problem {
   // The documents are the pages of the record that's returned. That has just what was passed in,
-  // carries on from the previous record, and passes the checks that the next run will make.
+  // carries on from the previous record, is sealed as the feed's settings ask, and passes the
+  // checks that the next run will make.
   claim if succeeds {
     any record: Record {
       is_made_from(result, record)
         and shows(record, feed, entries)
         and carries_on(record, previous, now)
+        and is_sealed_for(record, feed, previous)
         and record.is_sound()
     }
   }
@@ -113,6 +115,7 @@ fn next_record(feed: Feed, entries: [Entry], previous: Str?, now: Moment) -> (Re
 
   claim if succeeds { result.0.is_sound() and shows(result.0, feed, entries) }
   claim if succeeds { carries_on(result.0, previous, now) }
+  claim if succeeds { is_sealed_for(result.0, feed, previous) }
 
   claim if succeeds { is_valid_input(feed, entries, now) }
   claim if is_valid_input(feed, entries, now) and can_carry_on(feed, previous) { succeeds }

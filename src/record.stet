@@ -145,7 +145,8 @@ pub fn Record.update(
 pub fn Record.seal(edit self, page_size: PageSize, hold_seconds: HoldSeconds) {
   claim @history == old @history and @header == old @header and @updated == old @updated
   claim @pages.size >= old @pages.size and @pages[..old @pages.size] == old @pages
-  claim @fits_from(@sealed_count(), page_size, hold_seconds)
+  claim @seals_what_is_due(old @pages.size, page_size, hold_seconds)
+  claim @holds_fresh_from((old self).sealed_count(), page_size, hold_seconds)
   claim @pages == old @pages or @history.size - @sealed_count() >= page_size
 
   // Each new page has the changes that follow the page before it, and links to that page.
@@ -198,6 +199,21 @@ pub spec fn Record.current_markup(self) -> [u8] {
   opaque
   newest = @pages.last() else return markup.current_page(@header, @updated, @history, none)
   markup.current_page(@header, @updated, @history[newest.end..], newest.name)
+}
+
+// Each page from this one on is full and was due to be sealed, and no other is due.
+pub spec fn Record.seals_what_is_due(self, first: Size, page_size: Int, hold_seconds: Int) -> Bool {
+  @fits_from(@sealed_count(), page_size, hold_seconds) and every i in first..@pages.size {
+    start = @pages.get(i - 1)?.end else 0
+    @pages[i].end == start + page_size and not @fits_from(start, page_size, hold_seconds)
+  }
+}
+
+// No fresh change from this position on is sealed, unless 19 pages' worth of changes follow it.
+pub spec fn Record.holds_fresh_from(self, start: Size, page_size: Int, hold_seconds: Int) -> Bool {
+  every at in start..@sealed_count() {
+    if @is_fresh(@history[at], hold_seconds) { @history.size - at > 19 * page_size }
+  }
 }
 
 // The changes from this position on may all stay on the current page.

@@ -53,6 +53,21 @@ pub spec fn carries_on(record: Record, previous: Str?, now: Moment) -> Bool {
   }
 }
 
+// The run has sealed just what its settings call for, and has held what's fresh.
+pub spec fn is_sealed_for(record: Record, feed: Feed, previous: Str?) -> Bool {
+  saved = previous else return is_sealed_after(record, feed, 0, 0)
+  every before: Record {
+    if json.spells(saved, before) {
+      is_sealed_after(record, feed, before.pages.size, before.sealed_count())
+    }
+  }
+}
+
+spec fn is_sealed_after(record: Record, feed: Feed, pages: Size, changes: Size) -> Bool {
+  record.seals_what_is_due(pages, feed.page_size, feed.hold_seconds)
+    and record.holds_fresh_from(changes, feed.page_size, feed.hold_seconds)
+}
+
 // The publication has this record, its sealed pages and its current page.
 pub spec fn is_made_from(publication: Publication, record: Record) -> Bool {
   json.spells(publication.record, record)
