@@ -96,7 +96,7 @@ pub fn Record.update(
       if shown(old @history, id) == wanted.get(id) {
         latest(@history, id) == latest(old @history, id)
       } else {
-        latest(@history, id) is some(change) and change.at > old @updated
+        latest(@history, id) is some(change) and change.at == @updated and change.at > old @updated
       }
     }
   }
@@ -238,7 +238,7 @@ pub spec fn Record.is_first_at(self, now: Int) -> Bool {
 }
 
 // What was sealed stays. An entry keeps its time if it keeps its content, and otherwise has a
-// version or a removal notice that's later than all before it.
+// version or a removal notice at the feed's new time, which is later than all before it.
 pub spec fn Record.follows(self, before: Record) -> Bool {
   opaque
   before.pages.is_prefix_of(@pages)
@@ -248,7 +248,9 @@ pub spec fn Record.follows(self, before: Record) -> Bool {
       if shown(@history, id) == shown(before.history, id) {
         latest(@history, id) == latest(before.history, id)
       } else {
-        latest(@history, id) is some(change) and change.at > before.updated
+        latest(@history, id) is some(change)
+          and change.at == @updated
+          and change.at > before.updated
       }
     }
 }

@@ -46,10 +46,15 @@ pub spec fn shows(record: Record, feed: Feed, entries: [Entry]) -> Bool {
     })
 }
 
+// The feed's time stays, or becomes the run's unless that wouldn't move it forward.
 pub spec fn carries_on(record: Record, previous: Str?, now: Moment) -> Bool {
   saved = previous else return record.is_first_at(now.seconds())
   every before: Record {
-    if json.spells(saved, before) { record.follows(before) }
+    if json.spells(saved, before) {
+      record.follows(before)
+        and (record.updated == before.updated
+          or record.updated == max(now.seconds(), before.updated + 1))
+    }
   }
 }
 
