@@ -37,9 +37,16 @@ fn main() {
 - **Save the record first, and then the documents in order,** one run at a time. Each run returns every page, so the next one makes up for a crash. You can skip a document that `is_sealed` if its file exists. Then sync the folder before you save the current page, as the demo does, or a power cut could leave a link to a missing page.
 - **Keep the record, and don't edit or serve it.** It holds the sealed pages, so it's about twice the size of all the pages together. A run on 100,000 entries of 2 KB takes about 3 seconds, with a record of 520 MB and a few GB of memory.
 
-An entry can also have a `link`, a `summary`, `authors` and `categories`, and its body can be `:text(…)`. A feed can have a `subtitle`, a `link` and a `page_size`, which is 25 by default. Once the current page has twice `page_size` entries and notices, the oldest `page_size` are sealed into a page such as `feed-archive-1-5c0f3e9a71b2d846.xml`, in the same folder. A sealed page keeps the text of an entry that's later corrected or removed. If one run makes more than `page_size` changes, some may be sealed at once, and a reader who only fetches the current page never sees those.
+An entry can also have a `link`, a `summary`, `authors` and `categories`, and its body can be `:text(…)`. A feed can have a `subtitle`, a `link`, a `page_size`, which is 25 by default, and a `hold_seconds`. Once the current page has twice `page_size` entries and notices, the oldest `page_size` are sealed into a page such as `feed-archive-1-5c0f3e9a71b2d846.xml`, in the same folder, unless one of them is still held. A sealed page keeps the text of an entry that's later corrected or removed.
 
 `publish` fails with a `Problem`, whose text says what's wrong, if a field is invalid, two entries share an id, or the record is damaged or is another feed's.
+
+## The hold
+Most readers only fetch the current page, so what you publish, correct or remove is held there for `hold_seconds`. That's a whole number from 0 up, and is 86,400, or a day, by default. A version or a notice is *fresh* while the feed's updated time is less than that long after its own. If any of the oldest `page_size` items is fresh, sealing stops there, and the current page stays longer. A first run dates entries by when they were published, so a back catalog is still sealed at once.
+
+- **The ceiling is 20 times `page_size`,** or 500 items by default, since readers refuse huge feeds. While the current page has that many, the oldest `page_size` are sealed, fresh or not. Of one run's changes, the removals go first, and a reader who only fetches the current page may never see them.
+- **A run with a hold of 0 shortens a long page at once,** even if that seals fresh items. Waiting doesn't shorten it: freshness goes by the feed's updated time, which only moves in a run that changes an entry or the feed's description. A new hold takes effect in its run and moves no updated time, and raising it unseals nothing.
+- **Check your clock.** One that leaps ahead isn't refused, since that can't be told from a quiet spell. A run that changes anything then ends holds early, and later times stay ahead until the clock catches up. Meanwhile each run that changes something moves the feed's time by just a second, so the current page can grow to its ceiling.
 
 ## If you lose the record
 Restore the newest backup. Subscribers may then keep an entry that was added and removed since, or an edit that was made and undone since.
@@ -48,7 +55,7 @@ If you start a new record instead, as you must to erase sealed text, one run isn
 1. With no record, pass only an entry with an empty title under each id that you've removed, if there are any. You needn't save anything.
 2. With the record from that run, pass your real entries, and save the result as usual.
 
-Every entry then counts as updated now, and each of those ids gets a notice. That reaches subscribers so long as your clock has passed the old feed's updated time.
+Every entry then counts as updated now, and each of those ids gets a notice. That reaches subscribers so long as your clock has passed the old feed's updated time. They're all fresh, so the current page can start out long, and on a large site reaches its ceiling.
 
 ## The demo
 demo/main.stet publishes the posts in a JSON file. Edit or delete a post, and run it again to see what changes in public/.
@@ -60,8 +67,10 @@ demo/main.stet publishes the posts in a JSON file. Edit or delete a post, and ru
 These are claims on `publish` and the functions that it calls, and laws in proved.stet. Those about a previous record suppose that it's just as a run returned it.
 - **Sealed pages.** The next run returns every sealed page with the same name and bytes, whatever it's given along with the record, unless it fails. A new page's name has at most 255 bytes.
 - **Entries.** In the new record, the latest version under each id is the entry that you passed, and every other entry is removed. Each field of an entry and of the feed's description is kept as you gave it, apart from line ends, fractions of a second, and the order and repetition of categories.
-- **Times.** An entry whose content is the same keeps its time. After the first run, one that's added, edited or removed gets a version or a notice that's later than all before it. So the latest version is always the one with the latest time, with no ties. The record's changes are in order of time.
+- **Times.** An entry whose content is the same keeps its time. After the first run, one that's added, edited or removed gets a version or a notice that's later than all before it. That has the time of the run, or the feed's last time plus a second if that's later. So the latest version is always the one with the latest time, with no ties. The record's changes are in order of time.
 - **Reach.** The current page is written from the feed that you passed and the changes that aren't sealed. Each document links to the one before it, and every version and notice in the record is written in full in one of them, so long as no earlier record was damaged.
+- **The hold.** A fresh version or notice in the new record, if no earlier run sealed it, is written in full on the current page, unless at least 19 times `page_size` items follow it.
+- **Sealing.** A new sealed page has exactly `page_size` items, and is only sealed from a current page of at least twice that many, or 20 times if one of those items is fresh. The current page is left with fewer than 20 times `page_size` items, and fewer than twice `page_size` unless one of its oldest `page_size` is fresh.
 - **The XML.** A page is written exactly as src/markup.stet lays it out, with each field in its place, and every text, id and link escaped. Escaped text can't open a tag or end its quotes, and unescapes to what it was.
 - **Acceptance.** Invalid input is refused, and valid input is accepted on a first run. It's accepted on a later one too, unless the record is another feed's, the feed's URL names a sealed page, or the feed's time has reached the end of the year 9999. The record that a run returns is never refused as damaged.
 - **Repeats.** A run can be repeated on the record that it returned, at any valid time, and returns the same record and documents.
@@ -72,6 +81,7 @@ The proofs stop at the layout in src/markup.stet, and take the code's word for w
 - That this layout is well-formed Atom from which every field reads back, by exact examples and by a strict parser on generated feeds and entries. Python's XML parser also reads the demo's pages. No real feed reader or Atom validator has been tried.
 - Which texts count as an absolute URI or a feed's URL, and what a refusal says. That check is looser than RFC 3987, and lets through characters such as `|` and `{`.
 - That a reader who resolves the links ends up with the latest version of every entry, and every removal, whether new or returning, on a site that's edited at random. That also covers `changed` and `removed`, that no page has an id twice, and that the order of the entries makes no difference.
+- The default page size and hold, and that with a hold of 0 three runs return the very record, sealed pages included, that the first version did. Which items are on each page, and in what order, is compared with a plain model on generated runs.
 - That a sealed page gets a plain file name of its own, even after a record is lost. A name that wasn't plain would panic.
 - That a record which the first version saved is still read, that the two runs above bring subscribers up to date, and that the demo survives crashes and power cuts.
 - That a new program outside this project can add the package, and build and run the example above. test/new_program.py takes the command, the access and the example from this page, and then runs all of tests/ in that program.
