@@ -15,6 +15,10 @@ None.
 9. A record that an earlier version gave me still opens, and my sealed pages come back byte for byte.
 10. What I publish, correct or remove stays on the current page for the whole hold, unless I change that entry again or the page reaches its ceiling.
 11. The current page always has fewer than 20 times `page_size` items. It has fewer than twice `page_size` unless one of its oldest `page_size` is fresh.
+12. Losing the record costs me nothing. From the documents of any run, even an earlier version's, I get that run's record, so every later run returns just what it would have.
+13. If my pages are accepted, the next run never refuses the rebuilt record as damaged, and returns each linked sealed page with the same name and bytes.
+14. Publishing the rebuilt entries with the rebuilt record, the same feed and the same settings changes nothing.
+15. I'm only ever told to fetch a plain file name. Whatever a server sends, following those names comes to an end or to a refusal, and nothing panics.
 
 ## Other rules
 - Content is every field of an entry but its id. Line-end style, the order or repetition of categories, and fractions of a second aren't changes. The order of authors is.
@@ -26,7 +30,7 @@ None.
 - The oldest `page_size` items are sealed together or not at all, so one that's fresh keeps the others on the current page too.
 - With a hold of 0, every document is byte for byte what it was before feeds had a hold.
 - Once the feed's time is the last second of 9999, a run that would move it is refused, and any other is accepted.
-- A record that's found to be damaged is refused, and never repaired. A site then restores a backup, or starts a new record as README.md describes. The record has no overall checksum.
+- A record that's found to be damaged is refused, and never repaired. A site then rebuilds it from its pages, restores a backup, or starts a new record as README.md describes. The record has no overall checksum.
 - The feed's own updated time moves when an entry or the feed's description changes, but not for a new page size or hold. An archive page's is that of its newest entry or notice.
 - A page has its removal notices first, and then its entries from the most recently updated. Those of one run go by published time, and then by id.
 - A new version replaces one that's still on the current page, so no page has an id twice.
@@ -38,3 +42,8 @@ None.
 - An archive page has no link to the next one, since adding that would change it.
 - A character that XML forbids, such as an escape code, is refused and not dropped. So are an empty author or category, and a time outside the years 0 to 9999.
 - Titles and summaries are plain text. An HTML body is passed on as it is, and its relative links are based on the entry's link. An entry with neither a link nor a body gets empty content.
+- To learn what to fetch after a sealed page, a site passes the name that it fetched as well as the text. A server that sends one page under every name is then refused.
+- A page counts as damaged if it has a field that a run would refuse or tidy, such as an empty author or unsorted categories. So does a current page whose URL ends in the name of a page that it leads to.
+- A sealed page that an earlier version named after the feed's file is still read, even if that name is longer than 255 bytes.
+- From the oldest page to the current one, items go in the order in which runs publish them, and each item of an id is later than the one before. If two pages disagree on that, the newer is named as damaged.
+- The current page says which feed it is, so if a sealed page has another id, the sealed page is named as damaged.
