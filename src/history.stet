@@ -106,6 +106,9 @@ pub fn differences(history: [Change], wanted: Map<Iri, Content>, at: Time) -> Li
   changes
 }
 
+// Runs leave a history sorted by this, since each is later than the one before it.
+pub fn order_of(change: Change) -> (Int, Int, Str) { (change.at, date_of(change), change.id[..]) }
+
 // A removal has no date, and goes before any entry.
 fn date_of(change: Change) -> Int { change.content?.published else Int.min_value() }
 
