@@ -15,6 +15,7 @@ import ./src/rules {
   are_valid_entries, can_carry_on, carries_on, is_made_from, is_sealed_for, is_sound_record,
   is_valid_input, shows, starts_with_pages,
 }
+import ./src/served
 import ./src/values { Iri, Time }
 
 pub type Feed = feed.Feed
@@ -23,6 +24,7 @@ pub type HoldSeconds = feed.HoldSeconds
 pub type Entry = entry.Entry
 pub type Body = entry.Body
 pub type Problem = problem.Problem
+pub type PageProblem = problem.PageProblem
 pub type InvalidField = values.InvalidField
 pub type Flaw = values.Flaw
 
@@ -87,6 +89,18 @@ pub fn publish(feed: Feed, entries: [Entry], previous: Str?, now: Moment) -> Pub
 
   (record, changes) = next_record(feed, entries, previous, now)
   publication_of(record, changes)
+}
+
+// Returns the name of the sealed page to fetch after this page, from the same folder, or none if
+// this is the oldest. `name` is the name that you fetched, and is none for the current page.
+pub fn next_to_fetch(name: Str?, xml: Str) -> Text? fails PageProblem {
+  page = if name is some(sealed) {
+    served.read_sealed(sealed, xml)
+  } else {
+    served.read_current(xml)
+  }
+
+  page.previous.map(older => Text(older))
 }
 
 fn next_record(feed: Feed, entries: [Entry], previous: Str?, now: Moment) -> (Record, List<Change>)

@@ -42,12 +42,36 @@ pub fn seal(
   claim is_sound(result, number, changes[changes.size - 1], previous)
 
   unnamed = atom.archive_page(header, "", changes, previous)
-  ending = suffix(number, unnamed)
-  has_room = header.file_name.size + ending.size <= longest_name
-  name = with_suffix(if has_room { header.file_name } else { "feed.xml" }, ending)
+  name = name_for(header.file_name, suffix(number, unnamed))
   proof markup.archive_has_its_place(header, name, changes, previous)
   proof name_comes_out(header, name, changes, previous)
   Page { name, end, xml: atom.archive_page(header, name, changes, previous) }
+}
+
+// Whether a page that was sealed from these has this name. Earlier versions named a page after the
+// feed's file even if that left no room.
+pub fn is_name_of(
+  name: FileName,
+  header: Header,
+  number: Int,
+  changes: [Change],
+  previous: FileName?,
+) -> Bool {
+  require not changes.is_empty()
+
+  ending = suffix(number, atom.archive_page(header, "", changes, previous))
+  name == name_for(header.file_name, ending) or name == with_suffix(header.file_name, ending)
+}
+
+// The page's number, if a sealed page could have this name. The feed's own part of the name may
+// look like a suffix too, so this goes by the last.
+pub fn number_in(name: Str) -> Int? {
+  stem = name.cut_last('.').0
+  (digits, rest) = (try stem.cut_last_text("-archive-").1).cut('-')
+  number = try digits.to_int()
+  hash = try codec.from_hex(try rest)
+  if number < 1 or digits != "{number}" or hash.size != 8 or rest != codec.hex(hash) { return none }
+  number
 }
 
 // Whether a page from a record has the text that was sealed under its name, and belongs at this
@@ -89,7 +113,7 @@ spec fn matches_name(page: Page, number: Int) -> Bool {
     and page.name.bytes.contains(suffix_of(number, unnamed))
 }
 
-fn suffix(number: Int, unnamed: [u8]) -> Text {
+fn suffix(number: Int, unnamed: [u8]) -> FileName {
   claim result == suffix_of(number, unnamed)
 
   "-archive-{number}-{codec.hex(sha256.sha256(unnamed)[..8])}"
@@ -105,6 +129,11 @@ spec fn without_name(xml: [u8], name: [u8]) -> [u8]? {
   label = markup.archive_label(name)
   if not xml[at..].starts_with(label) { return none }
   xml[..at] + markup.archive_label("") + xml[at + label.size..]
+}
+
+fn name_for(file_name: FileName, ending: FileName) -> FileName {
+  has_room = file_name.size + ending.size <= longest_name
+  with_suffix(if has_room { file_name } else { "feed.xml" }, ending)
 }
 
 // The extension stays last, since web servers choose a file's media type by it.

@@ -1,4 +1,4 @@
-// Why a run was refused.
+// Why a run, or a feed's served pages, were refused.
 
 import ./values { InvalidField }
 
@@ -23,6 +23,22 @@ pub Problem is Shown {
       :other_feed(id) => "the record belongs to another feed, {id}"
       :name_taken(name) => "the feed's url ends in {name}, which is a sealed page"
       :time_out_of_range => "the time of the run must be within the years 0 to 9999"
+    }
+  }
+}
+
+pub type PageProblem =
+  // A link leads to the sealed page with this name, which wasn't passed.
+  | missing(Text)
+  // The name is a sealed page's, or none for the current page.
+  | damaged(name: Text?, reason: Text)
+
+pub PageProblem is Shown {
+  fn text(self) -> Text {
+    match self {
+      :missing(name) => "the sealed page {name} is missing"
+      :damaged(some(name), reason) => "the sealed page {name} is damaged: {reason}"
+      :damaged(none, reason) => "the current page is damaged: {reason}"
     }
   }
 }
