@@ -50,6 +50,11 @@ pub data Publication {
   removed: List<Text>,
 }
 
+pub data Rebuilt {
+  // The record of the run that wrote the current page, to pass to the next run.
+  record: Text,
+}
+
 // Returns a feed's documents, and the record to keep. `entries` is all of the site's entries, in
 // any order, and one that's left out is removed. `previous` is the record that the last run
 // returned, and is none only on a feed's first run.
@@ -89,6 +94,14 @@ pub fn publish(feed: Feed, entries: [Entry], previous: Str?, now: Moment) -> Pub
 
   (record, changes) = next_record(feed, entries, previous, now)
   publication_of(record, changes)
+}
+
+// Gets a feed's record back from the pages that it serves. `sealed` has the text of each sealed
+// page under its name, and any that the links don't reach is ignored. The current page has no hash,
+// so an old or edited copy of it is taken at its word.
+pub fn rebuild(current: Str, sealed: Map<Text, Text>) -> Rebuilt fails PageProblem {
+  record = served.rebuild_record(current, sealed)
+  Rebuilt { record: json.encode(record) }
 }
 
 // Returns the name of the sealed page to fetch after this page, from the same folder, or none if

@@ -60,6 +60,16 @@ pub fn Record.read(saved: Str) -> Record fails Problem {
   record
 }
 
+// Puts together a record whose parts were read from its pages.
+pub fn Record.of(
+  take header: Header,
+  updated: Time,
+  take history: List<Change>,
+  take pages: List<Page>,
+) -> Record {
+  Record { header, updated, history, pages }
+}
+
 // Starts a feed. Its entries count as updated when they were published, so that a site's back
 // catalog doesn't all look new.
 pub fn Record.first(take header: Header, wanted: Map<Iri, Content>, now: Time) -> Record {

@@ -1,12 +1,76 @@
-// Checks the pages that a site serves.
+// Checks the pages that a site serves, and rebuilds its record from them.
 
-import ./archive
+import ./archive { Page }
 import ./feed { FileName }
-import ./history { Change }
+import ./history { Change, order_of }
 import ./parse { Parsed }
 import ./problem { PageProblem }
+import ./record { Record }
+import ./values { Iri, Time }
 
 const not_as_written = "it isn't written as this package writes such a page"
+
+pub fn rebuild_record(current: Str, sealed: Map<Text, Text>) -> Record fails PageProblem {
+  newest = read_current(current)
+  var timeline = Timeline {}, pages = List<Page>()
+  for linked in linked_pages(newest, sealed) {
+    timeline.add_page(linked.name, linked.page.changes)
+    pages.push(Page { name: linked.name, end: timeline.changes.size, xml: linked.xml })
+  }
+
+  timeline.add_page(none, newest.changes)
+  if timeline.changes.any(change => change.at > newest.updated) {
+    fail :damaged(none, "it's dated before a page that it leads to")
+  }
+
+  Record.of(newest.header, newest.updated, timeline.changes, pages)
+}
+
+data Linked { name: FileName, xml: Text, page: Parsed }
+
+// The sealed pages that the current page leads to, oldest first.
+fn linked_pages(current: Parsed, sealed: Map<Text, Text>) -> List<Linked> fails PageProblem {
+  var found = List<Linked>(), next = current.previous
+  while next is some(name) {
+    if name == current.header.file_name { fail :damaged(none, "it has a sealed page's name") }
+
+    xml = sealed.get(name) else fail :missing(name)
+    page = read_sealed(name, xml)
+    if page.header.id != current.header.id {
+      fail :damaged(name, "it belongs to another feed, {page.header.id}")
+    }
+
+    previous = copy page.previous
+    found.push(Linked { name, xml, page })
+    next = previous
+  }
+
+  found.reverse()
+  found
+}
+
+// A history that's put together a page at a time, from the oldest.
+type Timeline { changes: List<Change> = [], stamps: Set<(Iri, Time)> = Set() }
+
+fn Timeline.add_page(edit self, name: Str?, changes: [Change]) fails PageProblem {
+  for change in changes {
+    if not @add(change) {
+      fail :damaged(name, "{change.id} doesn't follow the older pages' items")
+    }
+  }
+}
+
+// Returns false if no run could have put this change next.
+fn Timeline.add(edit self, change: Change) -> Bool {
+  if @changes.last() is some(last) and order_of(change) < order_of(last) { return false }
+
+  // Readers couldn't choose between two changes with the same id and time.
+  if @stamps.has((change.id, change.at)) { return false }
+
+  @stamps.add((change.id, change.at))
+  @changes.push(change)
+  true
+}
 
 pub fn read_current(xml: Str) -> Parsed fails PageProblem {
   page = parse.current_page(xml) else fail :damaged(none, not_as_written)

@@ -1,6 +1,6 @@
 // Checks the rules from the outside, as a site is edited at random and readers come and go.
 
-import stablefeed { Entry, Feed, HoldSeconds, publish }
+import stablefeed { Entry, Feed, HoldSeconds, publish, rebuild }
 import ./page { Page, Seen, read_page }
 import ./reader { Reader }
 import ./sample { minute, post, without_hold }
@@ -145,6 +145,10 @@ fn play(runs: [Run]) {
     expect output.removed.sorted()
       == earlier.keys().filter(id => not world.entries.has(id)).sorted()
     world.newcomer = newcomer
+
+    // The pages give the record back.
+    rebuilt = rebuild(web[world.feed.url], sealed)
+    expect rebuilt.record == output.record
 
     // Repeating it later changes nothing.
     again = publish(world.feed, world.entries.values().reversed(), output.record, minute(99))

@@ -1,8 +1,9 @@
 // Tests of a record that a site has kept, whole and damaged.
 
-import stablefeed { Entry, Feed, Publication, publish }
+import stablefeed { Entry, Feed, Publication, publish, rebuild }
 import ./reader { Reader }
 import ./sample { minute, news, post, without_hold }
+import ./served { current_of, sealed_of }
 
 // The first version of this package wrote this record, so don't write it afresh. It has three runs:
 // at minute 10 posts 1 to 4, under another title and URL; at minute 20 post 5, and the removal of
@@ -43,6 +44,11 @@ test "a record that an earlier version saved is still read" {
     "feed-archive-3-ecf75178d3a9ae74.xml",
     "feed.xml",
   ]
+}
+
+test "a record that an earlier version saved is rebuilt from its pages" {
+  run = repeat_run(kept)
+  expect rebuild(current_of(run), sealed_of(run)).record == kept
 }
 
 test "a hold changes nothing that an earlier version saved" {

@@ -1,8 +1,9 @@
 // Compares what's sealed with a plain model, on a site whose runs are large enough to reach the
 // ceiling.
 
-import stablefeed { Feed, publish }
+import stablefeed { Feed, publish, rebuild }
 import ./sample { layout, news, post }
+import ./served { current_of, sealed_of }
 
 type Number = Int where 0 <= it <= 30
 type Seconds = Int where 0 <= it <= 6
@@ -71,6 +72,7 @@ test "every page has what the model puts on it" (runs: Runs) {
     entries = model.titles.map((number, title) => post(number, title))
     output = publish(feed, entries, record, Moment.from_seconds(clock))
     expect layout(output) == (model.sealed + [model.current]).map(page => listed(page)).join(" | ")
+    expect rebuild(current_of(output), sealed_of(output)).record == output.record
     record = output.record
   }
 }

@@ -29,6 +29,10 @@ pub fn run_b() -> Publication { publish(site(), entries_b(), run_a().record, jan
 
 pub fn current_of(run: Publication) -> Text { run.documents[run.documents.size - 1].xml }
 
+pub fn sealed_of(run: Publication) -> Map<Text, Text> {
+  Map.of(run.documents.filter(page => page.is_sealed), page => (page.name, page.xml))
+}
+
 // Edits a sealed page, and gives it a name with the right hash, as a hostile server could. `start`
 // is the part of that name before the hash.
 pub fn forged(page: Document, start: Str, part: Str, replacement: Str) -> Document {

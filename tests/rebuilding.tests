@@ -1,0 +1,127 @@
+// Tests of getting a record back from the pages that a site serves.
+
+import stablefeed { Feed, publish, rebuild }
+import ./sample { january, layout, posts }
+import ./served { current_of, entries_b, forged, run_a, run_b, sealed_of, site }
+
+fn verdict(current: Str, sealed: Map<Text, Text>) -> Text {
+  _ = rebuild(current, sealed) catch problem { return "{problem}" }
+  "accepted"
+}
+
+test "a run's pages give its record, in any order" {
+  run = run_b()
+  order = each([0, 1, 2], [0, 2, 1], [1, 0, 2], [1, 2, 0], [2, 0, 1], [2, 1, 0])
+  sealed = Map.of(order, i => (run.documents[i].name, run.documents[i].xml))
+  expect rebuild(current_of(run), sealed).record == run.record
+}
+
+test "a feed is rebuilt after a new title, address and page size" {
+  moved = Feed { ..site(), title: "Latest", url: "https://example.org/all.atom", page_size: 1 }
+  run = publish(moved, entries_b(), run_b().record, january(12))
+  expect layout(run) == "2 1 | 4 3 | -2 5 | 1 | 6"
+  expect run.documents[3].name.starts_with("all-archive-4-")
+  expect rebuild(current_of(run), sealed_of(run)).record == run.record
+}
+
+test "a page is still read under the long name that an earlier version gave it" {
+  stem = "a".repeat(230)
+  feed = Feed { ..site(), url: "https://example.com/{stem}.xml" }
+  run = publish(feed, posts(4), none, january(6))
+  name = run.documents[0].name
+  page = forged(run.documents[0], "{stem}-archive-1", "Post", "Post")
+  rebuilt = rebuild(current_of(run).replace(name, page.name), Map.of_pairs([(page.name, page.xml)]))
+  expect rebuilt.record == run.record.replace(name, page.name)
+  expect publish(feed, posts(4), rebuilt.record, january(7)).documents[0] == page
+}
+
+test "what the links don't reach is ignored" {
+  var files = sealed_of(run_b())
+  files["index.html"] = "hello"
+  files["feed.xml"] = current_of(run_b())
+  rebuilt = rebuild(current_of(run_a()), files)
+  expect rebuilt.record == run_a().record
+}
+
+test "a missing page is named" {
+  run = run_b()
+  name = run.documents[each(0..3)].name
+  var sealed = sealed_of(run)
+  _ = sealed.swap_remove(name)
+  expect rebuild(current_of(run), sealed) fails :missing(_)
+  expect verdict(current_of(run), sealed) == "the sealed page {name} is missing"
+}
+
+test "a damaged page is named, and its link isn't believed" {
+  run = run_b()
+  [_, second, third, current] = run.documents else panic("there are four documents")
+  (xml, reason) = each(
+    (second.xml.replace("Story 4", "Stork 4"), "it doesn't match its name"),
+    (second.xml.replace("feed-archive-1", "food-archive-1"), "it doesn't match its name"),
+    (third.xml, "it isn't written as this package writes such a page"),
+  )
+
+  var sealed = sealed_of(run)
+  sealed[second.name] = xml
+  expect verdict(current.xml, sealed) == "the sealed page {second.name} is damaged: {reason}"
+}
+
+test "a damaged current page is refused" {
+  run = run_b()
+  [_, _, third, current] = run.documents else panic("there are four documents")
+  xml = each(
+    "",
+    "<html>Not found</html>",
+    third.xml,
+    current.xml.trim_suffix("</feed>\n"),
+    current.xml.replace("\n", "\r\n"),
+    current.xml.replace_first("01-10T", "01-09T"),
+    current.xml.replace(third.name, "../secret.xml"),
+  )
+
+  expect rebuild(xml, sealed_of(run)) fails :damaged(none, _)
+}
+
+test "a current page that's edited into another valid one is taken at its word" {
+  rebuilt = rebuild(current_of(run_b()).replace("Story 6", "Stork 6"), sealed_of(run_b()))
+  run = publish(site(), entries_b(), rebuilt.record, january(12))
+  expect run.changed == ["urn:post:6"] and run.removed.is_empty()
+}
+
+test "another feed's page is named" {
+  other = publish(Feed { ..site(), id: "urn:status" }, posts(4), none, january(6))
+  name = other.documents[0].name
+  expect verdict(current_of(run_a()).replace(run_a().documents[0].name, name), sealed_of(other))
+    == "the sealed page {name} is damaged: it belongs to another feed, urn:status"
+}
+
+test "a current page can't have the name of a page that it leads to" {
+  run = run_b()
+  xml = current_of(run).replace("feed.xml", run.documents[each(0..3)].name)
+  expect verdict(xml, sealed_of(run)) == "the current page is damaged: it has a sealed page's name"
+}
+
+test "an item can't be dated before a sealed one, or tie with its own notice" {
+  current = current_of(run_b())
+  (xml, id) = each(
+    (current.replace("    <updated>2027-01-10", "    <updated>2027-01-09"), "urn:post:1"),
+    (current.replace("urn:post:6", "urn:post:2"), "urn:post:2"),
+  )
+
+  expect verdict(xml, sealed_of(run_b()))
+    == "the current page is damaged: {id} doesn't follow the older pages' items"
+}
+
+test "a current page can't be dated before a sealed page, even with no items of its own" {
+  start = current_of(run_b()).cut_text("  <entry>").0
+  expect verdict(start.replace("01-10T", "01-09T") + "</feed>\n", sealed_of(run_b()))
+    == "the current page is damaged: it's dated before a page that it leads to"
+}
+
+test "a sealed page can't be dated before the one that it follows" {
+  [first, second, _, current] = run_b().documents else panic("there are four documents")
+  page = forged(second, "feed-archive-2", "01-03T", "01-01T")
+  sealed = Map.of([first, page], document => (document.name, document.xml))
+  expect verdict(current.xml.replace(run_b().documents[2].name, page.name), sealed)
+    == "the sealed page {page.name} is damaged: urn:post:3 doesn't follow the older pages' items"
+}
