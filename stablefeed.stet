@@ -8,7 +8,7 @@ must only panic explicitly
 import json
 import ./src/entry { Content, content_of, is_content_of }
 import ./src/feed { header_of }
-import ./src/history { Change, shown }
+import ./src/history { Change, shown, surviving_entries }
 import ./src/problem
 import ./src/record { Record }
 import ./src/rules {
@@ -53,6 +53,9 @@ pub data Publication {
 pub data Rebuilt {
   // The record of the run that wrote the current page, to pass to the next run.
   record: Text,
+  // The latest version of each entry that hasn't been removed. They go by updated time, then
+  // published time, then id, all from the greatest.
+  entries: List<Entry>,
 }
 
 // Returns a feed's documents, and the record to keep. `entries` is all of the site's entries, in
@@ -101,7 +104,7 @@ pub fn publish(feed: Feed, entries: [Entry], previous: Str?, now: Moment) -> Pub
 // so an old or edited copy of it is taken at its word.
 pub fn rebuild(current: Str, sealed: Map<Text, Text>) -> Rebuilt fails PageProblem {
   record = served.rebuild_record(current, sealed)
-  Rebuilt { record: json.encode(record) }
+  Rebuilt { record: json.encode(record), entries: surviving_entries(record.history) }
 }
 
 // Returns the name of the sealed page to fetch after this page, from the same folder, or none if

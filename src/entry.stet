@@ -64,6 +64,27 @@ fn checked_body(body: Body) -> CheckedBody fails InvalidField {
   }
 }
 
+// The entry as a site would give it.
+pub fn entry_of(id: Str, content: Content) -> Entry {
+  Entry {
+    id,
+    title: content.title,
+    published: Moment.from_seconds(content.published),
+    link: content.link.map(link => Text(link)),
+    summary: content.summary.map(summary => Text(summary)),
+    body: content.body.map(body_of),
+    authors: content.authors.map(name => Text(name)),
+    categories: content.categories.map(name => Text(name)),
+  }
+}
+
+fn body_of(body: CheckedBody) -> Body {
+  match body.kind {
+    :text => :text(body.text)
+    :html => :html(body.text)
+  }
+}
+
 pub spec fn has_valid_content(entry: Entry) -> Bool {
   opaque
   is_valid_text(entry.title)

@@ -1,7 +1,7 @@
 // A feed's history is a list of changes, oldest first. The last one for an id says how that entry
 // stands, as it does for a reader who has every page.
 
-import ./entry { Content }
+import ./entry { Content, Entry, entry_of }
 import ./values { Iri, Time }
 
 // A version of an entry or, with no content, the notice of its removal.
@@ -129,6 +129,19 @@ pub fn extend(edit history: List<Change>, sealed: Size, fresh: [Change]) {
   current.retain(change => not replaced.has(change.id))
   history.append(current)
   history.extend(fresh)
+}
+
+// The latest version of each entry that hasn't been removed, from the newest.
+pub fn surviving_entries(history: [Change]) -> List<Entry> {
+  positions = latest_positions(history)
+  var entries = List<Entry>()
+  for position, change in reverse history {
+    if positions[change.id] == position and change.content is some(content) {
+      entries.push(entry_of(change.id, content))
+    }
+  }
+
+  entries
 }
 
 fn latest_positions(history: [Change]) -> Map<Iri, Size> {

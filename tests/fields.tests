@@ -1,8 +1,9 @@
 // Follows every field of an entry and of a feed from `publish` to the XML, and back.
 
-import stablefeed { Entry, Feed, publish }
+import stablefeed { Entry, Feed, publish, rebuild }
 import ./page { Seen, read_page }
 import ./sample { minute, news, post }
+import ./served { current_of, sealed_of }
 
 const awkward: List<Text> = [
   "<",
@@ -117,6 +118,12 @@ fn follow(feed: Feed, entry: Entry) {
   last = read_page(third.documents[1].xml)
   expect last.items[entry.id] == Seen { updated: minute(30), entry: none }
   expect last.links["prev-archive"] == feed.url.trim_suffix("feed.xml") + name
+
+  tidied = Entry { ..entry, categories: as_published(entry).categories }
+  for run in [first, second, third] {
+    rebuilt = rebuild(current_of(run), sealed_of(run))
+    expect rebuilt.record == run.record and rebuilt.entries.has(tidied) == run.removed.is_empty()
+  }
 }
 
 test "every field reads back as it was given" (feed: FeedDraft, draft: Draft) {

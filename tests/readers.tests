@@ -146,9 +146,11 @@ fn play(runs: [Run]) {
       == earlier.keys().filter(id => not world.entries.has(id)).sorted()
     world.newcomer = newcomer
 
-    // The pages give the record back.
+    // The pages give back the record, and the entries in their order.
     rebuilt = rebuild(web[world.feed.url], sealed)
-    expect rebuilt.record == output.record
+    in_order = world.entries.values()
+      .sorted_by(entry => (newcomer.entries[entry.id].updated, entry.published, entry.id[..]))
+    expect rebuilt.record == output.record and rebuilt.entries == in_order.reversed()
 
     // Repeating it later changes nothing.
     again = publish(world.feed, world.entries.values().reversed(), output.record, minute(99))

@@ -1,19 +1,58 @@
-// Tests of getting a record back from the pages that a site serves.
+// Tests of getting a record and its entries back from the pages that a site serves.
 
-import stablefeed { Feed, publish, rebuild }
+import stablefeed { Entry, Feed, publish, rebuild }
+import ./page { read_page }
 import ./sample { january, layout, posts }
-import ./served { current_of, entries_b, forged, run_a, run_b, sealed_of, site }
+import ./served { current_of, entries_b, forged, run_a, run_b, sealed_of, site, story }
 
 fn verdict(current: Str, sealed: Map<Text, Text>) -> Text {
   _ = rebuild(current, sealed) catch problem { return "{problem}" }
   "accepted"
 }
 
-test "a run's pages give its record, in any order" {
+test "a run's pages give its record and entries, in any order" {
   run = run_b()
   order = each([0, 1, 2], [0, 2, 1], [1, 0, 2], [1, 2, 0], [2, 0, 1], [2, 1, 0])
   sealed = Map.of(order, i => (run.documents[i].name, run.documents[i].xml))
-  expect rebuild(current_of(run), sealed).record == run.record
+  rebuilt = rebuild(current_of(run), sealed)
+  expect rebuilt.record == run.record and rebuilt.entries == entries_b()
+}
+
+test "publishing what was rebuilt changes nothing" {
+  rebuilt = rebuild(current_of(run_b()), sealed_of(run_b()))
+  run = publish(site(), rebuilt.entries, rebuilt.record, january(12))
+  expect run.record == run_b().record and run.documents == run_b().documents
+  expect run.changed.is_empty() and run.removed.is_empty()
+}
+
+test "a job adds and removes entries without knowing the rest, even if its clock is behind" {
+  rebuilt = rebuild(current_of(run_b()), sealed_of(run_b()))
+  entries = rebuilt.entries.filter(entry => entry.id != "urn:post:4") + [story(7)]
+  run = publish(site(), entries, rebuilt.record, january(9))
+  expect run.changed == ["urn:post:7"] and run.removed == ["urn:post:4"]
+  expect layout(run) == "2 1 | 4 3 | -2 5 | 6 1 | -4 7"
+  expect read_page(current_of(run)).items.all((_, seen) => seen.updated == january(10) + 1s)
+}
+
+test "each entry comes back with the fields that it was given" {
+  entries = [
+    Entry { ..story(5), categories: ["a\tb\n\"c"] },
+    Entry { ..story(4), body: :html("</entry> &amp; ]]>") },
+    Entry { ..story(3), summary: "" },
+    Entry { ..story(2), body: :text("") },
+    story(1),
+  ]
+
+  run = publish(site(), entries, none, january(6))
+  rebuilt = rebuild(current_of(run), sealed_of(run))
+  expect rebuilt.record == run.record and rebuilt.entries == entries
+}
+
+test "a feed with no entries is rebuilt, whether or not it ever had any" {
+  previous: Text? = each(none, some(run_b().record))
+  run = publish(site(), [], previous, january(12))
+  rebuilt = rebuild(current_of(run), sealed_of(run))
+  expect rebuilt.record == run.record and rebuilt.entries.is_empty()
 }
 
 test "a feed is rebuilt after a new title, address and page size" {
@@ -41,6 +80,7 @@ test "what the links don't reach is ignored" {
   files["feed.xml"] = current_of(run_b())
   rebuilt = rebuild(current_of(run_a()), files)
   expect rebuilt.record == run_a().record
+  expect rebuilt.entries == [story(5), story(4), story(3), story(2), story(1)]
 }
 
 test "a missing page is named" {
