@@ -1,5 +1,6 @@
 // A program that uses the package. Run in a site's folder, it publishes the posts in posts.json as
-// a feed in public/, and keeps its record in feed-record.json.
+// a feed in public/, and keeps its record in feed-record.json. If that's lost, it carries on from
+// the pages in public/.
 
 import io
 import json { Json }
@@ -17,8 +18,7 @@ fn main() {
   }
 
   posts = json.decode_strict<List<Post>>(io.read("posts.json"))
-  previous = if io.exists("feed-record.json") { io.read_text("feed-record.json") } else { none }
-  publication = stablefeed.publish(feed, posts.map(entry_of), previous, Clock.now())
+  publication = stablefeed.publish(feed, posts.map(entry_of), previous_record(), Clock.now())
 
   // The record goes first, so that readers never see anything that the next run doesn't know of.
   io.save("feed-record.json", publication.record)
@@ -32,6 +32,25 @@ fn main() {
   }
 
   Console.print("{publication.changed.size} added or edited, {publication.removed.size} removed")
+}
+
+// Returns none only if the feed has never been published.
+fn previous_record() -> Text? {
+  if read_if_there("feed-record.json") is some(record) { return record }
+
+  current = try read_if_there("public/feed.xml")
+  var sealed = Map<Text, Text>(), next = stablefeed.next_to_fetch(none, current)
+  while next is some(name) {
+    xml = read_if_there("public/{name}") else break  // `rebuild` then names it as missing.
+    sealed[name] = xml
+    next = stablefeed.next_to_fetch(name, xml)
+  }
+
+  stablefeed.rebuild(current, sealed).record
+}
+
+fn read_if_there(path: Path) -> Text? {
+  if io.exists(path) { io.read_text(path) } else { none }
 }
 
 fn entry_of(post: Post) -> Entry {

@@ -90,3 +90,70 @@ test "wherever one run stops and the next loses power, no link is broken" {
   Fs.failing_changes = []
   check_power_cuts()
 }
+
+const sample_posts: [u8] = embed "posts.json"
+
+// Runs on the five posts, and deletes the record and post 1. Returns the sealed page's name.
+fn lose_record() -> Text {
+  io.save("posts.json", sample_posts)
+  expect main() == 0
+  io.remove("feed-record.json")
+  io.save("posts.json", json.encode(json.decode<List<Post>>(sample_posts)[1..]))
+  io.list_names("public").first_where(name => name != "feed.xml") else panic("one is sealed")
+}
+
+test "without its record it carries on from its pages, whatever else is beside them" {
+  name = lose_record()
+  page = served(name)
+  io.save("public/logo.png", [0x89, 0xff])
+
+  expect main() == 0
+  expect Console.out.utf8_lossy().lines().last() == "0 added or edited, 1 removed"
+  expect served(name) == page and linked_pages()?.last() == page
+  expect io.read_text("public/feed.xml").contains(`deleted-entry ref="tag:example.com,2027:news/1"`)
+}
+
+fn check_refusal(reason: Str) {
+  before = copy Fs.files
+  expect main() == 1 and Fs.files == before
+  expect Log.lines.any(line => line.contains(reason))
+}
+
+test "if a sealed page is missing too, it names that page and writes nothing" {
+  name = lose_record()
+  io.remove("public/{name}")
+  check_refusal("the sealed page {name} is missing")
+}
+
+test "if the current page is damaged, it doesn't start the feed again" {
+  _ = lose_record()
+  io.save("public/feed.xml", "")
+  check_refusal("the current page is damaged")
+}
+
+test "crashes lose nothing, even if no try has a record" {
+  set_time_limit(120s)
+  write_posts([1, 2, 3, 4, 5])
+  expect main() == 0
+  oldest = linked_pages()?.last() else panic("the first run seals a page")
+
+  write_posts([2, 3, 4, 5, 6], corrected: [2, 5])
+  always(
+    () => linked_pages()?.last() == oldest,
+    () => {
+      simulate(() => sim.with_crashes(() => { _ = run_without_record() }))
+      Disk.restart(Sim.below(9))
+      expect run_without_record() == 0
+    },
+  )
+
+  current = io.read_text("public/feed.xml")
+  expect linked_pages()?.size == 2
+  expect current.count("deleted-entry") == 1 and current.count("Corrected") == 2
+}
+
+fn run_without_record() -> u8 {
+  _ = tasks.sleep(1m)
+  _ = Fs.files.swap_remove("feed-record.json")
+  main()
+}
