@@ -1,10 +1,10 @@
 // Laws about two runs, and about what readers can reach. This file is only here for its proofs, and
 // users can't import it.
 
-import ./stablefeed { Document, Entry, Feed, Problem, Publication, publish }
+import ./stablefeed { Document, Entry, Feed, Problem, Publication, publish, rebuild }
 import ./src/markup { has_part, item, link }
 import ./src/record { Record, change_is_on_a_page }
-import ./src/rules { is_made_from }
+import ./src/rules { is_made_from, is_served_as, starts_with_pages }
 import ./src/values { is_valid_time }
 
 pub data Run { feed: Feed, entries: List<Entry>, now: Moment }
@@ -47,6 +47,27 @@ pub fn repeated_run(previous: Str?, run: Run, now: Moment) -> (Publication, Publ
   before = publish(run.feed, run.entries, previous, run.now)
   again = publish(run.feed, run.entries, before.record, now) catch _ { return (before, none) }
   (before, again)
+}
+
+// Whatever the next run is given, it never takes a rebuilt record for a damaged one.
+pub fn refusal_after_rebuilding(current: Str, sealed: Map<Text, Text>, run: Run) -> Problem? {
+  claim if succeeds { result is not some(:damaged_record(_)) }
+
+  rebuilt = rebuild(current, sealed)
+  _ = publish(run.feed, run.entries, rebuilt.record, run.now) catch problem { return problem }
+  none
+}
+
+// Whatever the next run is given, it returns each linked page with the same name and bytes.
+pub fn run_after_rebuilding(current: Str, sealed: Map<Text, Text>, run: Run) -> List<Document> {
+  claim if succeeds {
+    any record: Record {
+      is_served_as(record, current, sealed) and starts_with_pages(result, record.pages)
+    }
+  }
+
+  rebuilt = rebuild(current, sealed)
+  publish(run.feed, run.entries, rebuilt.record, run.now).documents
 }
 
 // The last three laws are about the record that `publish` claims its documents are made from.

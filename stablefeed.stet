@@ -6,14 +6,15 @@ pub module
 must only panic explicitly
 
 import json
+import ./src/archive { number_in }
 import ./src/entry { Content, content_of, is_content_of }
-import ./src/feed { header_of }
+import ./src/feed { FileName, header_of }
 import ./src/history { Change, shown, surviving_entries }
 import ./src/problem
 import ./src/record { Record }
 import ./src/rules {
-  are_valid_entries, can_carry_on, carries_on, is_made_from, is_sealed_for, is_sound_record,
-  is_valid_input, shows, starts_with_pages,
+  are_valid_entries, can_carry_on, carries_on, is_made_from, is_sealed_for, is_served_as,
+  is_sound_record, is_valid_input, links_to, shows, starts_with_pages,
 }
 import ./src/served
 import ./src/values { Iri, Time }
@@ -103,6 +104,17 @@ pub fn publish(feed: Feed, entries: [Entry], previous: Str?, now: Moment) -> Pub
 // page under its name, and any that the links don't reach is ignored. The current page has no hash,
 // so an old or edited copy of it is taken at its word.
 pub fn rebuild(current: Str, sealed: Map<Text, Text>) -> Rebuilt fails PageProblem {
+  // The record has the very pages that were passed, and passes the next run's checks.
+  claim if succeeds {
+    any record: Record {
+      json.spells(result.record, record)
+        and is_served_as(record, current, sealed)
+        and record.is_sound()
+    }
+  }
+
+  claim terminates
+
   record = served.rebuild_record(current, sealed)
   Rebuilt { record: json.encode(record), entries: surviving_entries(record.history) }
 }
@@ -110,6 +122,19 @@ pub fn rebuild(current: Str, sealed: Map<Text, Text>) -> Rebuilt fails PageProbl
 // Returns the name of the sealed page to fetch after this page, from the same folder, or none if
 // this is the oldest. `name` is the name that you fetched, and is none for the current page.
 pub fn next_to_fetch(name: Str?, xml: Str) -> Text? fails PageProblem {
+  // Only a whole page is accepted, and the answer is its own link.
+  claim if succeeds { links_to(name, xml, result) }
+
+  // Each name is plain, and has a number that counts down to 1.
+  claim if succeeds and result is some(older) {
+    FileName.of(older) is not none
+      and number_in(older) is some(number)
+      and number >= 1
+      and if name is some(sealed) { number_in(sealed) == number + 1 }
+  }
+
+  claim terminates
+
   page = if name is some(sealed) {
     served.read_sealed(sealed, xml)
   } else {

@@ -58,7 +58,17 @@ pub fn is_name_of(
   previous: FileName?,
 ) -> Bool {
   require not changes.is_empty()
+  claim every page: Page {
+    if result
+        and page.name == name
+        and page.xml == markup.archive_page(header, name, changes, previous) {
+      is_written_from(page, changes, previous)
+        and is_sound(page, number, changes[changes.size - 1], previous)
+    }
+  }
 
+  proof markup.archive_has_its_place(header, name, changes, previous)
+  proof name_comes_out(header, name, changes, previous)
   ending = suffix(number, atom.archive_page(header, "", changes, previous))
   name == name_for(header.file_name, ending) or name == with_suffix(header.file_name, ending)
 }
@@ -66,6 +76,8 @@ pub fn is_name_of(
 // The page's number, if a sealed page could have this name. The feed's own part of the name may
 // look like a suffix too, so this goes by the last.
 pub fn number_in(name: Str) -> Int? {
+  claim if result is some(number) { number >= 1 }
+
   stem = name.cut_last('.').0
   (digits, rest) = (try stem.cut_last_text("-archive-").1).cut('-')
   number = try digits.to_int()

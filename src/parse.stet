@@ -9,6 +9,7 @@ import ./atom
 import ./entry { Body, Entry, content_of }
 import ./feed { Feed, FileName, Header, header_of }
 import ./history { Change, order_of }
+import ./markup
 import ./values { Iri, Time }
 
 // What a page was written from. Its changes are oldest first.
@@ -18,6 +19,10 @@ pub data Parsed { header: Header, updated: Time, changes: List<Change>, previous
 const any_folder = "https://example.com/"
 
 pub fn current_page(xml: Str) -> Parsed? {
+  claim if result is some(page) {
+    xml == markup.current_page(page.header, page.updated, page.changes, page.previous)
+  }
+
   page = try read_page(xml)
   if atom.current_page(page.header, page.updated, page.changes, page.previous) != xml {
     return none
@@ -27,6 +32,11 @@ pub fn current_page(xml: Str) -> Parsed? {
 }
 
 pub fn archive_page(name: Str, xml: Str) -> Parsed? {
+  claim if result is some(page) {
+    xml == markup.archive_page(page.header, name, page.changes, page.previous)
+      and not page.changes.is_empty()
+  }
+
   page = try read_page(xml)
   if page.changes.is_empty() { return none }
   if atom.archive_page(page.header, name, page.changes, page.previous) != xml { return none }
@@ -75,6 +85,8 @@ fn Reader.changes(edit self) -> List<Change>? {
 
 // Reads what follows an entry's opening tag.
 fn Reader.version(edit self) -> Change? {
+  claim @rest.size <= old @rest.size
+
   id = try Iri.of(try @element("id"))
   title = try @element("title")
   var entry = Entry { id, title, published: try time.parse(try @element("published")) }
@@ -110,6 +122,8 @@ fn Reader.link(edit self, relation: Str) -> Text? {
 
 // If `start` comes next, apart from white space, returns the text from there up to `end`.
 fn Reader.between(edit self, start: Str, end: Str) -> Text? {
+  claim @rest.size <= old @rest.size - if result is none { 0 } else { start.size }
+
   @rest = try @rest.trim_start().strip_prefix(start)
   @until(end)
 }

@@ -67,6 +67,12 @@ pub fn Record.of(
   take history: List<Change>,
   take pages: List<Page>,
 ) -> Record {
+  proved require every change in history { change.at <= updated }
+  proved require latest_wins(history), is_oldest_first(history), are_pages_of(pages, history)
+  claim result.header == old header and result.updated == updated
+  claim result.history == old history and result.pages == old pages
+  claim result.is_sound() and result.is_faithful()
+
   Record { header, updated, history, pages }
 }
 
@@ -292,3 +298,14 @@ spec fn Record.changes_on(self, page: Int) -> [Change] {
 }
 
 spec fn Record.name_before(self, page: Int) -> FileName? { @pages.get(page - 1)?.name }
+
+// The pages were sealed in turn from the start of this history.
+pub spec fn are_pages_of(pages: [Page], history: [Change]) -> Bool {
+  every i, page in pages {
+    start = pages.get(i - 1)?.end else 0
+    previous = pages.get(i - 1)?.name
+    start < page.end <= history.size
+      and archive.is_written_from(page, history[start..page.end], previous)
+      and archive.is_sound(page, i + 1, history[page.end - 1], previous)
+  }
+}

@@ -1,4 +1,4 @@
-// The terms in which `publish` states its claims. Nothing here is built.
+// The terms in which stablefeed.stet states its claims. Nothing here is built.
 
 import json
 import ../stablefeed { Document, Publication }
@@ -6,6 +6,8 @@ import ./archive { Page }
 import ./entry { Entry, has_valid_content, is_content_of }
 import ./feed { Feed, is_header_of, is_valid_feed }
 import ./history { shown }
+import ./markup
+import ./parse { Parsed }
 import ./record { Record }
 import ./values { Iri, Time }
 
@@ -92,4 +94,29 @@ spec fn has_pages(documents: [Document], pages: [Page]) -> Bool {
   starts_with_pages(documents, pages)
     and documents.size == pages.size + 1
     and not documents[pages.size].is_sealed
+}
+
+// The record's documents are among these, and each was written from its part of the history.
+pub spec fn is_served_as(record: Record, current: Str, sealed: Map<Text, Text>) -> Bool {
+  record.is_faithful()
+    and record.current_markup() == current
+    and every page in record.pages { sealed.get(page.name) == page.xml }
+}
+
+// The text is a sealed page with this name, or with none a current page, and this is its link back.
+pub spec fn links_to(name: Str?, xml: Str, older: Text?) -> Bool {
+  any page: Parsed {
+    written = if name is some(sealed) {
+      markup.archive_page(page.header, sealed, page.changes, page.previous)
+    } else {
+      markup.current_page(page.header, page.updated, page.changes, page.previous)
+    }
+
+    xml == written
+      and if page.previous is some(link) {
+        older is some(text) and text == link
+      } else {
+        older is none
+      }
+  }
 }
