@@ -7,14 +7,14 @@ must only panic explicitly
 
 import json
 import ./src/archive { number_in }
-import ./src/entry { Content, content_of, is_content_of }
+import ./src/entry { Content, content_of, has_valid_content, is_content_of }
 import ./src/feed { FileName, header_of }
 import ./src/history { Change, shown, surviving_entries }
 import ./src/problem
 import ./src/record { Record }
 import ./src/rules {
   are_valid_entries, can_carry_on, carries_on, is_made_from, is_sealed_for, is_served_as,
-  is_sound_record, is_valid_input, links_to, shows, starts_with_pages,
+  is_sound_record, is_valid_input, links_to, shows, shows_entries, starts_with_pages,
 }
 import ./src/served
 import ./src/values { Iri, Time }
@@ -104,13 +104,20 @@ pub fn publish(feed: Feed, entries: [Entry], previous: Str?, now: Moment) -> Pub
 // page under its name, and any that the links don't reach is ignored. The current page has no hash,
 // so an old or edited copy of it is taken at its word.
 pub fn rebuild(current: Str, sealed: Map<Text, Text>) -> Rebuilt fails PageProblem {
-  // The record has the very pages that were passed, and passes the next run's checks.
+  // The record has the very pages that were passed, and passes the next run's checks. The entries
+  // are just those that it shows, once each and with valid fields.
   claim if succeeds {
     any record: Record {
       json.spells(result.record, record)
         and is_served_as(record, current, sealed)
         and record.is_sound()
+        and shows_entries(record, result.entries)
     }
+  }
+
+  claim if succeeds {
+    result.entries.all_distinct(entry => entry.id)
+      and every entry in result.entries { has_valid_content(entry) }
   }
 
   claim terminates

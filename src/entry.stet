@@ -40,6 +40,7 @@ pub data Content {
 pub fn content_of(entry: Entry) -> Content fails InvalidField {
   claim succeeds == has_valid_content(entry)
   claim if succeeds { is_content_of(result, entry) }
+  claim if succeeds { is_tidy(result) }
 
   // Sites often keep categories in a set, whose order can differ from one run to the next.
   var categories = entry.categories.map(name => values.checked_name("category", name))
@@ -66,6 +67,9 @@ fn checked_body(body: Body) -> CheckedBody fails InvalidField {
 
 // The entry as a site would give it.
 pub fn entry_of(id: Str, content: Content) -> Entry {
+  claim result.id == id
+  claim if is_tidy(content) { has_valid_content(result) and is_content_of(content, result) }
+
   Entry {
     id,
     title: content.title,
@@ -108,6 +112,16 @@ pub spec fn is_content_of(content: Content, entry: Entry) -> Bool {
     and content.authors.size == entry.authors.size
     and (every i, name in entry.authors { content.authors[i] == with_line_feeds(name) })
     and are_same_categories(content.categories, entry.categories)
+}
+
+// What holds of all content that a run accepts, beyond what its type says.
+pub spec fn is_tidy(content: Content) -> Bool {
+  opaque
+  (every name in content.authors { not name.is_empty() })
+    and (every name in content.categories { not name.is_empty() })
+    and (every i in 1..content.categories.size {
+      content.categories[i - 1] < content.categories[i]
+    })
 }
 
 spec fn is_same_body(kept: CheckedBody?, given: Body?) -> Bool {

@@ -1,7 +1,7 @@
 // A feed's history is a list of changes, oldest first. The last one for an id says how that entry
 // stands, as it does for a reader who has every page.
 
-import ./entry { Content, Entry, entry_of }
+import ./entry { Content, Entry, entry_of, has_valid_content, is_content_of, is_tidy }
 import ./values { Iri, Time }
 
 // A version of an entry or, with no content, the notice of its removal.
@@ -31,6 +31,12 @@ pub spec fn latest_wins(history: [Change]) -> Bool {
 pub spec fn is_oldest_first(history: [Change]) -> Bool {
   every later, change in history {
     every earlier in 0..later { history[earlier].at <= change.at }
+  }
+}
+
+pub spec fn are_tidy(changes: [Change]) -> Bool {
+  every change in changes {
+    if change.content is some(content) { is_tidy(content) }
   }
 }
 
@@ -133,9 +139,24 @@ pub fn extend(edit history: List<Change>, sealed: Size, fresh: [Change]) {
 
 // The latest version of each entry that hasn't been removed, from the newest.
 pub fn surviving_entries(history: [Change]) -> List<Entry> {
+  proved require are_tidy(history)
+  claim result.all_distinct(entry => entry.id)
+  claim every entry in result {
+    has_valid_content(entry)
+      and shown(history, entry.id) is some(content)
+      and is_content_of(content, entry)
+  }
+
+  claim every id: Iri {
+    shown(history, id) is none or any entry in result { entry.id == id }
+  }
+
   positions = latest_positions(history)
   var entries = List<Entry>()
   for position, change in reverse history {
+    invariant entries.all_distinct(entry => entry.id)
+    invariant every entry in entries { has_id(history[position..], entry.id) }
+
     if positions[change.id] == position and change.content is some(content) {
       entries.push(entry_of(change.id, content))
     }

@@ -8,12 +8,18 @@ import time
 import ./atom
 import ./entry { Body, Entry, content_of }
 import ./feed { Feed, FileName, Header, header_of }
-import ./history { Change, order_of }
+import ./history { Change, are_tidy, order_of }
 import ./markup
 import ./values { Iri, Time }
 
 // What a page was written from. Its changes are oldest first.
-pub data Parsed { header: Header, updated: Time, changes: List<Change>, previous: FileName? }
+pub type Parsed {
+  pub readonly header: Header,
+  pub readonly updated: Time,
+  pub readonly changes: List<Change>,
+  pub readonly previous: FileName?,
+}
+  claim are_tidy(@changes)
 
 // An archive page's links are relative, so it's written the same whatever its header's folder is.
 const any_folder = "https://example.com/"
@@ -71,6 +77,8 @@ fn read_page(xml: Str) -> Parsed? {
 type Reader { rest: Str }
 
 fn Reader.changes(edit self) -> List<Change>? {
+  claim if result is some(found) { are_tidy(found) }
+
   var changes = List<Change>()
   while @between(`<at:deleted-entry ref="`, `"`) is some(id) {
     changes.push(Change { id: try Iri.of(id), at: try time_of(try @between(`when="`, `"/>`)) })
@@ -85,6 +93,7 @@ fn Reader.changes(edit self) -> List<Change>? {
 
 // Reads what follows an entry's opening tag.
 fn Reader.version(edit self) -> Change? {
+  claim if result is some(change) { are_tidy([change]) }
   claim @rest.size <= old @rest.size
 
   id = try Iri.of(try @element("id"))

@@ -39,10 +39,13 @@ pub spec fn can_carry_on(feed: Feed, previous: Str?) -> Bool {
 
 // The record has the feed and each entry as they were given, and no other entries.
 pub spec fn shows(record: Record, feed: Feed, entries: [Entry]) -> Bool {
-  is_header_of(record.header, feed)
-    and (every entry in entries {
-      shown(record.history, entry.id) is some(content) and is_content_of(content, entry)
-    })
+  is_header_of(record.header, feed) and shows_entries(record, entries)
+}
+
+pub spec fn shows_entries(record: Record, entries: [Entry]) -> Bool {
+  (every entry in entries {
+    shown(record.history, entry.id) is some(content) and is_content_of(content, entry)
+  })
     and (every id: Iri {
       shown(record.history, id) is none or any entry in entries { entry.id == id }
     })
