@@ -2,7 +2,7 @@
 
 A Stet package that writes a site's entries as an Atom feed with linked archive pages (RFC 4287, RFC 5005). Old pages stay fixed, while corrections and removal notices (RFC 6721) reach readers who follow the links from the current page. It reads no files and no clock: you pass everything in, and save what comes back.
 
-Add it with `stet add PATH/TO/THIS/FOLDER feeds/stablefeed`, and call `publish`. Adding it takes about a minute the first time, while Stet checks its proofs. If your package.stet has limits, this example needs `may edit feed-record.json, public` there.
+Add it with `stet add PATH/TO/THIS/FOLDER feeds/stablefeed`, and call `publish`. Adding it takes about a minute the first time, while Stet checks its proofs. If your package.stet has limits, each example on this page needs no more than `may edit feed-record.json, public` there.
 
 ```stet
 import io
@@ -35,7 +35,7 @@ fn main() {
 - **Pass all of your entries on every run,** in any order. One that's left out is removed. `publication.changed` and `publication.removed` list the ids that a run affects, so you can look before you save.
 - **Make each id from something that no edit changes,** such as a row's number. It's an absolute URI, and a different id is a different entry.
 - **Save the record first, and then the documents in order,** one run at a time. Each run returns every page, so the next one makes up for a crash. You can skip a document that `is_sealed` if its file exists. Then sync the folder before you save the current page, as the demo does, or a power cut could leave a link to a missing page.
-- **Keep the record, and don't edit or serve it.** It holds the sealed pages, so it's about twice the size of all the pages together. A run on 100,000 entries of 2 KB takes about 3 seconds, with a record of 520 MB and a few GB of memory.
+- **Keep the record, and don't edit or serve it,** or else rebuild it on each run, as below. It holds the sealed pages, so it's about twice the size of all the pages together. A run on 100,000 entries of 2 KB takes about 3 seconds, with a record of 520 MB and a few GB of memory.
 
 An entry can also have a `link`, a `summary`, `authors` and `categories`, and its body can be `:text(…)`. A feed can have a `subtitle`, a `link`, a `page_size`, which is 25 by default, and a `hold_seconds`. Once the current page has twice `page_size` entries and notices, the oldest `page_size` are sealed into a page such as `feed-archive-1-5c0f3e9a71b2d846.xml`, in the same folder, unless one of them is still held. A sealed page keeps the text of an entry that's later corrected or removed.
 
@@ -48,8 +48,66 @@ Most readers only fetch the current page, so what you publish, correct or remove
 - **A run with a hold of 0 shortens a long page at once,** even if that seals fresh items. Waiting doesn't shorten it: freshness goes by the feed's updated time, which only moves in a run that changes an entry or the feed's description. A new hold takes effect in its run and moves no updated time, and raising it unseals nothing.
 - **Check your clock.** One that leaps ahead isn't refused, since that can't be told from a quiet spell. A run that changes anything then ends holds early, and later times stay ahead until the clock catches up. Meanwhile each run that changes something moves the feed's time by just a second, so the current page can grow to its ceiling.
 
+## With no saved record
+All that the record holds is on the pages that you serve, even those that an earlier version wrote. `rebuild` gets it back from them, along with the surviving entries. This release job keeps no record, and adds one entry without knowing the rest.
+
+```stet
+import io
+import feeds/stablefeed { Entry, Feed, Rebuilt }
+
+// Your site may ask its web server instead. Return none only if there's no such file, as for a 404,
+// and fail on any other error, or an outage would start the feed again.
+fn fetch(name: Str) -> Text? {
+  if io.exists("public/{name}") { io.read_text("public/{name}") } else { none }
+}
+
+// Returns none if the feed has never been published.
+fn served_feed() -> Rebuilt? {
+  current = try fetch("feed.xml")
+  var sealed = Map<Text, Text>(), next = stablefeed.next_to_fetch(none, current)
+  while next is some(name) {
+    xml = fetch(name) else break  // `rebuild` then names it as missing.
+    sealed[name] = xml
+    next = stablefeed.next_to_fetch(name, xml)
+  }
+
+  stablefeed.rebuild(current, sealed)
+}
+
+fn main() {
+  feed = Feed {
+    id: "tag:example.com,2027:news",
+    title: "Harbor News",
+    author: "The Harbor Office",
+    url: "https://example.com/feed.xml",
+  }
+
+  release = Entry {
+    id: "tag:example.com,2027:news/tides-2.0",
+    title: "Tide tables 2.0",
+    published: Moment.from_seconds(1_799_312_400),
+  }
+
+  served = served_feed()
+
+  // If the job is repeated, its entry is already among these.
+  others = (served?.entries else []).filter(entry => entry.id != release.id)
+  publication = stablefeed.publish(feed, others + [release], served?.record, Clock.now())
+
+  io.make_folders("public")
+  for document in publication.documents { io.save("public/{document.name}", document.xml) }
+}
+```
+
+- **`next_to_fetch` names the next page,** or returns none at the oldest. Give it the name that you last fetched, or none for the current page, and the text that you got. Its answer is a plain file name in the feed's folder. Whatever a server sends, the names come to an end or to a refusal.
+- **`rebuild` returns the record of the run that wrote the current page,** and ignores any file that the links don't reach. Its `entries` have the latest version of each surviving entry. They go by updated time, then published time, then id, all from the greatest. Publishing them with that record, the same feed and the same settings changes nothing. For 50,000 entries of 2 KB, following the names takes about a second, and rebuilding about two.
+- **Both fail with a `PageProblem`,** and repair and skip nothing. `:missing(name)` is a linked page that you didn't pass. `:damaged(name, reason)` is one that isn't byte for byte as the package writes pages, doesn't match its name, is out of its place, is another feed's, has an id twice, or has times that a record couldn't have. There the name is none for the current page. So don't let a host reformat your pages.
+- **The current page has no hash,** so an old copy from a cache, or one that's edited into another valid page, is taken at its word. An old copy costs you the runs since. What they added, corrected or removed is undone if you publish the rebuilt entries, and is dated again if you pass your own. An entry that they added and you leave out gets no notice, so subscribers keep it, as they may an edit that was undone. Pages that they sealed may drop out of the feed. An edit is carried on as if you had published it, and may be sealed for good. If it drops the link back, the whole archive drops out. So fetch from the origin and not a cache, and let one deploy finish before the next begins.
+
 ## If you lose the record
-Restore the newest backup. Subscribers may then keep an entry that was added and removed since, or an edit that was made and undone since.
+Rebuild it from your pages, as above, which loses nothing.
+
+If they're refused and you have no good copies, restore the record's newest backup. Subscribers may then keep an entry that was added and removed since, or an edit that was made and undone since.
 
 If you start a new record instead, as you must to erase sealed text, one run isn't enough. It would date each entry by its published time, and have no removal notices, so subscribers would keep what they have. Make two runs:
 1. With no record, pass only an entry with an empty title under each id that you've removed, if there are any. You needn't save anything.
@@ -58,13 +116,13 @@ If you start a new record instead, as you must to erase sealed text, one run isn
 Every entry then counts as updated now, and each of those ids gets a notice. That reaches subscribers so long as your clock has passed the old feed's updated time. They're all fresh, so the current page can start out long, and on a large site reaches its ceiling.
 
 ## The demo
-demo/main.stet publishes the posts in a JSON file. Edit or delete a post, and run it again to see what changes in public/.
+demo/main.stet publishes the posts in a JSON file. Edit or delete a post, and run it again to see what changes in public/. If you delete feed-record.json, it rebuilds that from public/. If those pages are refused, it says why, fails and writes nothing.
 
     stet build demo/main.stet -o tmp/demo
     cp demo/posts.json tmp/ && cd tmp && ./demo
 
 ## What's proved
-These are claims on `publish` and the functions that it calls, and laws in proved.stet. Those about a previous record suppose that it's just as a run returned it.
+These are claims on `publish`, `rebuild`, `next_to_fetch` and the functions that they call, and laws in proved.stet. Those about a previous record suppose that it's just as a run returned it.
 - **Sealed pages.** The next run returns every sealed page with the same name and bytes, whatever it's given along with the record, unless it fails. A new page's name has at most 255 bytes.
 - **Entries.** In the new record, the latest version under each id is the entry that you passed, and every other entry is removed. Each field of an entry and of the feed's description is kept as you gave it, apart from line ends, fractions of a second, and the order and repetition of categories.
 - **Times.** An entry whose content is the same keeps its time. After the first run, one that's added, edited or removed gets a version or a notice that's later than all before it. That has the time of the run, or the feed's last time plus a second if that's later. So the latest version is always the one with the latest time, with no ties. The record's changes are in order of time.
@@ -74,7 +132,9 @@ These are claims on `publish` and the functions that it calls, and laws in prove
 - **The XML.** A page is written exactly as src/markup.stet lays it out, with each field in its place, and every text, id and link escaped. Escaped text can't open a tag or end its quotes, and unescapes to what it was.
 - **Acceptance.** Invalid input is refused, and valid input is accepted on a first run. It's accepted on a later one too, unless the record is another feed's, the feed's URL names a sealed page, or the feed's time has reached the end of the year 9999. The record that a run returns is never refused as damaged.
 - **Repeats.** A run can be repeated on the record that it returned, at any valid time, and returns the same record and documents.
-- No index or sum panics, though a run can still run out of memory.
+- **Rebuilding.** If pages are accepted, the rebuilt record's current and sealed pages are the ones that you passed, byte for byte, and each is just what the package writes from its part of that record. The next run never refuses the record as damaged, and returns each of those sealed pages with the same name and bytes, unless it fails. The entries are the latest version of each that survives in the record, once each and with valid fields. That a run's own pages are accepted, and give that very run's record, is only tested.
+- **Fetching.** A text is only accepted if it's a whole page of the kind that you asked for, and the answer is that page's own link back. It's a plain file name with a number from 1 up, which after a sealed page is one less than that page's, so the names can't go on forever. Each call of `next_to_fetch` or `rebuild` ends.
+- No index or sum panics, though a call can still run out of memory.
 
 ## What's only tested
 The proofs stop at the layout in src/markup.stet, and take the code's word for what a valid URI is. These are tested:
@@ -83,8 +143,10 @@ The proofs stop at the layout in src/markup.stet, and take the code's word for w
 - That a reader who resolves the links ends up with the latest version of every entry, and every removal, whether new or returning, on a site that's edited at random. That also covers `changed` and `removed`, that no page has an id twice, and that the order of the entries makes no difference.
 - The default page size and hold, and that with a hold of 0 three runs return the very record, sealed pages included, that the first version did. Which items are on each page, and in what order, is compared with a plain model on generated runs.
 - That a sealed page gets a plain file name of its own, even after a record is lost. A name that wasn't plain would panic.
-- That a record which the first version saved is still read, that the two runs above bring subscribers up to date, and that the demo survives crashes and power cuts.
-- That a new program outside this project can add the package, and build and run the example above. test/new_program.py takes the command, the access and the example from this page, and then runs all of tests/ in that program.
+- That a run's pages give back its record, and its entries in the order above, and that publishing those changes nothing, on a site that's edited at random. The record is also rebuilt from generated fields, from the first version's pages, and from 50,000 entries.
+- Which other pages are refused, and which page is named, by examples, by forged sealed pages, and by losing or changing each character of a current and a sealed page in turn.
+- That a record which the first version saved is still read, that the two runs above bring subscribers up to date, and that the demo survives crashes and power cuts, with its record or without.
+- That a new program outside this project can add the package, and build and run both examples above. test/new_program.py takes the command, the access and the examples from this page, and then runs all of tests/ in that program.
 
 ## What's checked on each run
 A record is refused as damaged unless:
