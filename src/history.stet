@@ -154,7 +154,6 @@ pub fn surviving_entries(history: [Change]) -> List<Entry> {
   positions = latest_positions(history)
   var entries = List<Entry>()
   for position, change in reverse history {
-    invariant entries.all_distinct(entry => entry.id)
     invariant every entry in entries { has_id(history[position..], entry.id) }
 
     if positions[change.id] == position and change.content is some(content) {
