@@ -1,7 +1,7 @@
 # Notes
 
 ## Open questions
-None.
+- Should an entry that an earlier version published with stray white space be published again without it? For now it isn't, until it's really edited, since an upgrade would then move its time with no edit, against rules 2, 7 and 14.
 
 ## Rules that must always hold
 1. My entry keeps its identifier, however I edit it, and even if I remove it and bring it back.
@@ -19,9 +19,12 @@ None.
 13. If my pages are accepted, the next run never refuses the rebuilt record as damaged, and returns each linked sealed page with the same name and bytes.
 14. Publishing the rebuilt entries with the rebuilt record, the same feed and the same settings changes nothing.
 15. I'm only ever told to fetch a plain file name. Whatever a server sends, following those names comes to an end or to a refusal, and nothing panics.
+16. A new entry is published the same, byte for byte, with or without white space at the ends of its title, authors and categories.
+17. Trimming takes nothing else from what I wrote.
 
 ## Other rules
-- Content is every field of an entry but its id. Line-end style, the order or repetition of categories, and fractions of a second aren't changes. The order of authors is.
+- Content is every field of an entry but its id. Line-end style, white space that's trimmed, the order or repetition of categories, and fractions of a second aren't changes. The order of authors is.
+- A version in the record is compared as if it were trimmed, and had no author or category that's only white space. A run refuses such a name even if the record has it.
 - Ids are compared as they're spelled, as Atom requires.
 - On a feed's first run, an entry's updated time is its published time, or the time of the run if that's earlier. After that, whatever a run changes gets the time of the run, even a backdated entry.
 - An entry that's dated in the future is published at once. A site that schedules entries leaves them out until they're due.
@@ -43,7 +46,7 @@ None.
 - A character that XML forbids, such as an escape code, is refused and not dropped. So are an empty author or category, and a time outside the years 0 to 9999.
 - Titles and summaries are plain text. An HTML body is passed on as it is, and its relative links are based on the entry's link. An entry with neither a link nor a body gets empty content.
 - To learn what to fetch after a sealed page, a site passes the name that it fetched as well as the text. A server that sends one page under every name is then refused.
-- A page counts as damaged if it has a field that a run would refuse or tidy, such as an empty author or unsorted categories. So does a current page whose URL ends in the name of a page that it leads to.
+- A page counts as damaged if it has a field that a run would refuse or tidy, such as an empty author or unsorted categories. Trimming plays no part in that, since earlier versions didn't trim. A current page is also damaged if its URL ends in the name of a page that it leads to.
 - A sealed page that an earlier version named after the feed's file is still read, even if that name is longer than 255 bytes.
 - From the oldest page to the current one, items go in the order in which runs publish them, and each item of an id is later than the one before. If two pages disagree on that, the newer is named as damaged.
 - The current page says which feed it is, so if a sealed page has another id, the sealed page is named as damaged.
