@@ -1,7 +1,7 @@
 // An entry as a site gives it, and the checked form in which it's compared and kept.
 
 import ./values {
-  InvalidField, Iri, Time, XmlText, is_valid_iri, is_valid_name, is_valid_text, is_valid_time,
+  InvalidField, Iri, Time, XmlText, is_valid_iri, is_valid_name, is_valid_text, is_valid_time, trim,
   with_line_feeds,
 }
 
@@ -26,7 +26,7 @@ pub type BodyKind = text | html
 pub data CheckedBody { kind: BodyKind, text: XmlText }
 
 // All that a reader sees of an entry, apart from its id and updated time. An entry has really
-// changed exactly when this has.
+// changed exactly when this has, once it's trimmed.
 pub data Content {
   title: XmlText,
   published: Time,
@@ -42,6 +42,16 @@ pub fn content_of(entry: Entry) -> Content fails InvalidField {
   claim if succeeds { is_content_of(result, entry) }
   claim if succeeds { is_tidy(result) }
 
+  untrimmed_content_of(Entry {
+    ..entry,
+    title: trim(entry.title),
+    authors: entry.authors.map(name => Text(trim(name))),
+    categories: entry.categories.map(name => Text(trim(name))),
+  })
+}
+
+// Earlier versions didn't trim, so this is the content that records and served pages may have.
+pub fn untrimmed_content_of(entry: Entry) -> Content fails InvalidField {
   // Sites often keep categories in a set, whose order can differ from one run to the next.
   var categories = entry.categories.map(name => values.checked_name("category", name))
   categories.sort()
@@ -65,7 +75,20 @@ fn checked_body(body: Body) -> CheckedBody fails InvalidField {
   }
 }
 
-// The entry as a site would give it.
+// What content that an earlier version kept counts as today.
+pub fn Content.trimmed(self) -> Content {
+  var categories = nonblank(@categories).map(name => XmlText(trim(name)))
+  categories.sort()
+  categories.dedup()
+
+  authors = nonblank(@authors).map(name => XmlText(trim(name)))
+  Content { ..self, title: trim(@title), authors, categories }
+}
+
+fn nonblank(names: [XmlText]) -> List<XmlText> { names.filter(name => not trim(name).is_empty()) }
+
+// The entry as a site would give it. A name that's only white space is left out, since a run would
+// refuse it.
 pub fn entry_of(id: Str, content: Content) -> Entry {
   claim result.id == id
   claim if is_tidy(content) { has_valid_content(result) and is_content_of(content, result) }
@@ -77,8 +100,8 @@ pub fn entry_of(id: Str, content: Content) -> Entry {
     link: content.link.map(link => Text(link)),
     summary: content.summary.map(summary => Text(summary)),
     body: content.body.map(body_of),
-    authors: content.authors.map(name => Text(name)),
-    categories: content.categories.map(name => Text(name)),
+    authors: nonblank(content.authors).map(name => Text(name)),
+    categories: nonblank(content.categories).map(name => Text(name)),
   }
 }
 

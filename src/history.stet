@@ -91,7 +91,9 @@ pub fn differences(history: [Change], wanted: Map<Iri, Content>, at: Time) -> Li
     }
 
     content: read Content? = wanted.get(id)
-    if content != history[position].content { changes.push(Change { id, at, content }) }
+    if not counts_as(history[position].content, content) {
+      changes.push(Change { id, at, content })
+    }
   }
 
   for id, content in wanted {
@@ -110,6 +112,11 @@ pub fn differences(history: [Change], wanted: Map<Iri, Content>, at: Time) -> Li
   // ties, so that the order in which a site lists its entries makes no difference.
   changes.sort_by(change => (date_of(change), change.id[..]))
   changes
+}
+
+// An earlier version may have kept white space that's now trimmed, and losing that isn't an edit.
+fn counts_as(kept: Content?, wanted: read Content?) -> Bool {
+  kept == wanted or (kept is some(content) and content.trimmed() == wanted)
 }
 
 // Runs leave a history sorted by this, since each is later than the one before it.

@@ -6,7 +6,7 @@
 
 import time
 import ./atom
-import ./entry { Body, Entry, content_of }
+import ./entry { Body, Entry, untrimmed_content_of }
 import ./feed { Feed, FileName, Header, header_of }
 import ./history { Change, are_tidy, order_of }
 import ./markup
@@ -49,7 +49,7 @@ pub fn archive_page(name: Str, xml: Str) -> Parsed? {
   page
 }
 
-// Each field gets the checks that a site's own does, so what's read can always be published again.
+// Each field gets the checks that a site's own does, but isn't trimmed.
 fn read_page(xml: Str) -> Parsed? {
   var reader = Reader { rest: xml }
   _ = reader.between("<?xml", "\n")
@@ -107,7 +107,7 @@ fn Reader.version(edit self) -> Change? {
   entry.body = @body()
   _ = try @between("</entry>", "\n")
 
-  content = content_of(entry) catch _ { return none }
+  content = untrimmed_content_of(entry) catch _ { return none }
   Change { id, at, content }
 }
 

@@ -32,6 +32,11 @@ table describe(flaw: Flaw) -> Str {
   :empty               => "can't be empty"
 }
 
+// `Str.trim` would also take a form feed, which has to be refused.
+const white_space = ascii_set(" \t\n\r")
+
+pub fn trim(text: Str) -> Str { text.trim_chars(white_space) }
+
 // Line ends become line feeds, as they would in a reader's XML parser.
 pub fn checked_text(field: Str, text: Str) -> XmlText fails InvalidField {
   claim succeeds == is_valid_text(text)

@@ -11,12 +11,17 @@ from xml.etree import ElementTree
 ATOM = "{http://www.w3.org/2005/Atom}"
 REMOVAL = "{http://purl.org/atompub/tombstones/1.0}deleted-entry"
 ARCHIVE = "{http://purl.org/syndication/history/1.0}archive"
+WHITE_SPACE = " \t\n\r"
 AWKWARD = ["</entry><entry>", "a & b &amp; &#0;", "]]><!--", "\"'", " a\tb\nc ", "\x7f\x85\u2028\ufffd 雪 🚢"]
 
 
 def post(number, text):
     date = f"{2000 + number % 20}-01-01T00:00:00Z"
     return {"number": number, "date": date, "title": text, "html": text * 9, "tags": [text]}
+
+
+def as_published(post):
+    return post["title"].strip(WHITE_SPACE), post["html"], [tag.strip(WHITE_SPACE) for tag in post["tags"]]
 
 
 def read_feed(folder):
@@ -53,7 +58,7 @@ def publish(demo, site, posts):
     subprocess.run([demo], cwd=site, check=True)
     latest = read_feed(site / "public")
     assert {key: content for key, (_, content) in latest.items() if content} == {
-        f"tag:example.com,2027:news/{post['number']}": (post["title"], post["html"], post["tags"])
+        f"tag:example.com,2027:news/{post['number']}": as_published(post)
         for post in posts
     }
     return latest

@@ -88,11 +88,27 @@ fn FeedDraft.feed(self) -> Feed {
   }
 }
 
+fn without_ends(given: Str) -> Text {
+  var rest = given
+  while rest.bytes.first() is some(' ' | '\t' | '\n' | '\r') { rest = rest[1..] }
+  while rest.bytes.last() is some(' ' | '\t' | '\n' | '\r') { rest = rest[..rest.size - 1] }
+  rest
+}
+
+// An entry as README.md says that it's kept.
+fn tidied(entry: Entry) -> Entry {
+  Entry {
+    ..entry,
+    title: without_ends(entry.title),
+    authors: entry.authors.map(name => without_ends(name)),
+    categories: Set.of(entry.categories.map(name => without_ends(name))).keys().sorted(),
+  }
+}
+
 // An entry as NOTES.md says that readers get it.
 fn as_published(entry: Entry) -> Entry {
   Entry {
-    ..entry,
-    categories: Set.of(entry.categories).keys().sorted(),
+    ..tidied(entry),
     body: if entry.body is none and entry.link is none { :text("") } else { entry.body },
   }
 }
@@ -119,14 +135,14 @@ fn follow(feed: Feed, entry: Entry) {
   expect last.items[entry.id] == Seen { updated: minute(30), entry: none }
   expect last.links["prev-archive"] == feed.url.trim_suffix("feed.xml") + name
 
-  tidied = Entry { ..entry, categories: as_published(entry).categories }
+  kept = tidied(entry)
   for run in [first, second, third] {
     rebuilt = rebuild(current_of(run), sealed_of(run))
-    expect rebuilt.record == run.record and rebuilt.entries.has(tidied) == run.removed.is_empty()
+    expect rebuilt.record == run.record and rebuilt.entries.has(kept) == run.removed.is_empty()
   }
 }
 
-test "every field reads back as it was given" (feed: FeedDraft, draft: Draft) {
+test "every field reads back as it was given, once it's trimmed" (feed: FeedDraft, draft: Draft) {
   follow(feed.feed(), draft.entry())
 }
 
@@ -161,12 +177,13 @@ test "an empty text isn't taken for a missing one" {
   follow(Feed { ..news(), title: "", subtitle: "" }, entry)
 }
 
-test "any text is either refused or reads back, apart from its line ends" (title: Text) {
+test "any text is either refused or reads back, apart from trimming and line ends" (title: Text) {
   entries = [post(1, title)]
   if title.chars.any(c => Int(c) is 0..=8 | 0xb | 0xc | 0xe..=0x1f | 0xfffe | 0xffff) {
     expect publish(news(), entries, none, minute(10)) fails :invalid_entry(_, _)
   } else {
     page = read_page(publish(news(), entries, none, minute(10)).documents[0].xml)
-    expect page.items["urn:post:1"].entry?.title == title.replace("\r\n", "\n").replace("\r", "\n")
+    expect page.items["urn:post:1"].entry?.title
+      == without_ends(title).replace("\r\n", "\n").replace("\r", "\n")
   }
 }

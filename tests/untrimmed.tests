@@ -1,6 +1,7 @@
 // Tests of a feed that was published before titles, authors and categories were trimmed.
 
 import stablefeed { Entry, Publication, next_to_fetch, publish, rebuild }
+import ./page { read_page }
 import ./sample { january, layout }
 import ./served { current_of, sealed_of, site, story }
 
@@ -47,4 +48,52 @@ test "untrimmed pages are followed, and give their record" {
 
 test "publishing what was rebuilt from untrimmed pages changes nothing" {
   check_changes_nothing(rebuild(current, sealed()).entries)
+}
+
+test "rebuilt entries are as they were served, but have no name that a run would refuse" {
+  expect rebuild(current, sealed()).entries == kept_entries()
+}
+
+test "an untrimmed version isn't changed by the same white space, by other, or by none" {
+  check_changes_nothing(kept_entries())
+
+  end = each("", " \r\n")
+  check_changes_nothing([
+    Entry { ..story(1), authors: ["Bo", "Ann", "Bo{end}"], categories: ["tides{end}", "fuel"] },
+    Entry { ..story(2), authors: ["{end}Bo"], categories: ["fuel"] },
+    Entry { ..story(3, "{end}Story"), categories: ["fuel", "tides"] },
+    Entry { ..story(4), title: end },
+    story(5),
+  ])
+}
+
+test "a name that's only white space is refused even if the record has it" {
+  var entries = kept_entries()
+  if each(true, false) { entries[1].authors = ["\n"] } else { entries[1].categories = [" "] }
+  expect next_run(entries) fails :invalid_entry("urn:post:4", _)
+}
+
+test "a real edit to an untrimmed version is a change" {
+  var entries = kept_entries()
+  entries[4] = each(
+    Entry { ..entries[4], title: "Story  1\n" },
+    Entry { ..entries[4], authors: [" Bo", "Ann\n"] },
+    Entry { ..entries[4], authors: ["Ann\n", " Bo", "Bo"] },
+    Entry { ..entries[4], categories: [" tides", "tides"] },
+    Entry { ..entries[4], summary: " " },
+  )
+
+  run = next_run(entries)
+  seen = read_page(current_of(run)).items["urn:post:1"]
+  expect run.changed == ["urn:post:1"] and seen.updated == january(7)
+  expect seen.entry?.title == entries[4].title.trim_suffix("\n")
+}
+
+test "an untrimmed version is sealed as readers saw it, and can be removed" {
+  run = next_run(kept_entries()[..4])
+  expect run.changed.is_empty() and run.removed == ["urn:post:1"]
+  expect layout(run) == "2 1 | 4 3 | -1 5"
+  expect read_page(run.documents[1].xml).items
+    .all((id, seen) => seen == read_page(current).items[id])
+  expect rebuild(current_of(run), sealed_of(run)).record == run.record
 }
