@@ -110,3 +110,33 @@ test "a new template changes just the entry that was really edited" {
   expect run.changed == ["urn:post:3"] and sealed_of(run) == sealed_of(first)
   expect titles_on(current_of(run)) == ["Post three", "Post 5", "Post 4"]
 }
+
+type Picks = List<u8> where it.size <= 3
+
+// A text, and the white space around it.
+data Padded { before: Picks, word: u8, after: Picks }
+
+const spaces: List<Text> = [" ", "\t", "\n", "\r"]
+const words: List<Text> = ["a", "b", "a b", "a\t\r\nb", "\u{a0}", "a\u{3000}", "\u{85} a"]
+
+fn padding(picks: [u8]) -> Text { picks.map(pick => spaces[pick % spaces.size]).join("") }
+
+fn bare(text: Padded) -> Text { words[text.word % words.size] }
+
+fn whole(text: Padded) -> Text { padding(text.before) + bare(text) + padding(text.after) }
+
+data Draft { title: Padded, authors: List<Padded>, categories: List<Padded> }
+
+fn Draft.entry(self, spell: fn(Padded) -> Text) -> Entry {
+  Entry {
+    ..titled(spell(@title)),
+    authors: @authors.map(spell),
+    categories: @categories.map(spell),
+  }
+}
+
+test "any new entry is published the same with or without white space" (draft: Draft) {
+  previous: Text? = each(none, some(first_run(story(2)).record))
+  run = publish(site(), [draft.entry(whole)], previous, january(7))
+  expect run == publish(site(), [draft.entry(bare)], previous, january(7))
+}

@@ -1,0 +1,35 @@
+import ./src/entry { untrimmed_content_of }
+
+const pieces: List<Text> = [" ", "\t", "\n", "\r", "a", "b", "\u{a0}"]
+
+type Picks = List<u8> where 1 <= it.size <= 4
+
+fn text_of(picks: [u8]) -> Text { picks.map(pick => pieces[pick % pieces.size]).join("") }
+
+// `is_blank` would count a no-break space too.
+fn has_more_than_white_space(name: Str) -> Bool { name.bytes.any(byte => byte > ' ') }
+
+data Draft { title: Picks, authors: List<Picks>, categories: List<Picks> }
+
+test "any untrimmed version is rebuilt, and publishing it again changes nothing" (draft: Draft) {
+  var given = Entry {
+    id: "urn:post:1",
+    title: text_of(draft.title),
+    published: Moment.from_seconds(0),
+    authors: draft.authors.map(picks => text_of(picks)),
+    categories: draft.categories.map(picks => text_of(picks)),
+  }
+
+  // This is the record that an earlier version would have made.
+  news = Feed { id: "urn:news", title: "News", author: "Ann", url: "https://example.com/feed.xml" }
+  contents = Map.of_pairs([(Iri(given.id), untrimmed_content_of(given))])
+  before = publication_of(Record.first(header_of(news), contents, 60), [])
+
+  rebuilt = rebuild(before.documents[0].xml, Map())
+  expect rebuilt.record == before.record
+
+  given.authors.retain(name => has_more_than_white_space(name))
+  given.categories.retain(name => has_more_than_white_space(name))
+  expect publish(news, [given], before.record, Moment.from_seconds(120)) == before
+  expect publish(news, rebuilt.entries, before.record, Moment.from_seconds(120)) == before
+}
