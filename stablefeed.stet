@@ -9,12 +9,12 @@ import json
 import ./src/archive { number_in }
 import ./src/entry { Content, content_of, has_valid_content, is_content_of }
 import ./src/feed { FileName, header_of }
-import ./src/history { Change, shown, surviving_entries }
+import ./src/history { Change, are_trimmed, shown, surviving_entries }
 import ./src/problem
 import ./src/record { Record }
 import ./src/rules {
-  are_valid_entries, can_carry_on, carries_on, is_made_from, is_sealed_for, is_served_as,
-  is_sound_record, is_valid_input, links_to, shows, shows_entries, starts_with_pages,
+  are_as_written, are_valid_entries, can_carry_on, carries_on, is_made_from, is_sealed_for,
+  is_served_as, is_sound_record, is_valid_input, links_to, shows, shows_entries, starts_with_pages,
 }
 import ./src/served
 import ./src/values { Iri, Time }
@@ -112,6 +112,7 @@ pub fn rebuild(current: Str, sealed: Map<Text, Text>) -> Rebuilt fails PageProbl
         and is_served_as(record, current, sealed)
         and record.is_sound()
         and shows_entries(record, result.entries)
+        and are_as_written(result.entries, record)
     }
   }
 
@@ -211,6 +212,7 @@ fn next_record(feed: Feed, entries: [Entry], previous: Str?, now: Moment) -> (Re
 
 fn contents_by_id(entries: [Entry]) -> Map<Iri, Content> fails Problem {
   claim succeeds == are_valid_entries(entries)
+  claim if succeeds { are_trimmed(result) }
   claim if succeeds {
     every entry in entries {
       content_of(entry) returns content and result.get(entry.id) == content
@@ -230,7 +232,13 @@ fn contents_by_id(entries: [Entry]) -> Map<Iri, Content> fails Problem {
   }
 
   var contents = Map<Iri, Content>()
-  for entry in entries {
+  for at, entry in entries {
+    invariant are_valid_entries(entries[..at]) and are_trimmed(contents)
+    invariant every earlier in entries[..at] { contents.has(earlier.id) }
+    invariant every id, _ in contents {
+      any earlier in entries[..at] { earlier.id == id }
+    }
+
     (id, content) = (values.checked_iri("id", entry.id), content_of(entry)) catch invalid {
       fail :invalid_entry(entry.id, invalid)
     }

@@ -1,8 +1,10 @@
 // An entry as a site gives it, and the checked form in which it's compared and kept.
 
+part proofs/entry
+
 import ./values {
-  InvalidField, Iri, Time, XmlText, is_valid_iri, is_valid_name, is_valid_text, is_valid_time, trim,
-  with_line_feeds,
+  InvalidField, Iri, Time, XmlText, has_bare_ends, is_valid_iri, is_valid_name, is_valid_text,
+  is_valid_time, trim, trimmed, with_line_feeds,
 }
 
 pub type Body = text(Text) | html(Text)
@@ -40,7 +42,11 @@ pub data Content {
 pub fn content_of(entry: Entry) -> Content fails InvalidField {
   claim succeeds == has_valid_content(entry)
   claim if succeeds { is_content_of(result, entry) }
-  claim if succeeds { is_tidy(result) }
+  claim if succeeds { is_tidy(result) and is_trimmed(result) }
+
+  prove every text: Text { has_bare_ends(with_line_feeds(trimmed(text))) } by {
+    values.line_feeds_keep_bare_ends(trimmed(text))
+  }
 
   untrimmed_content_of(Entry {
     ..entry,
@@ -52,10 +58,11 @@ pub fn content_of(entry: Entry) -> Content fails InvalidField {
 
 // Earlier versions didn't trim, so this is the content that records and served pages may have.
 pub fn untrimmed_content_of(entry: Entry) -> Content fails InvalidField {
-  // Sites often keep categories in a set, whose order can differ from one run to the next.
-  var categories = entry.categories.map(name => values.checked_name("category", name))
-  categories.sort()
-  categories.dedup()
+  claim succeeds == has_valid_fields(entry)
+  claim if succeeds { is_untrimmed_content_of(result, entry) }
+  claim if succeeds { is_tidy(result) }
+
+  categories = checked_categories(entry.categories)
 
   Content {
     title: values.checked_text("title", entry.title),
@@ -68,6 +75,36 @@ pub fn untrimmed_content_of(entry: Entry) -> Content fails InvalidField {
   }
 }
 
+fn checked_categories(names: [Text]) -> List<XmlText> fails InvalidField {
+  claim succeeds == every name in names { is_valid_name(name) }
+  claim if succeeds {
+    are_same_categories(result, names, text => with_line_feeds(text))
+  }
+
+  claim if succeeds {
+    every name in result { not name.is_empty() }
+  }
+
+  sorted_once_each(names.map(name => values.checked_name("category", name)))
+}
+
+// Sites often keep categories in a set, whose order can differ from one run to the next.
+fn sorted_once_each(take categories: List<XmlText>) -> List<XmlText> {
+  claim is_ascending(result)
+  claim every name in result { (old categories).has(name) }
+  claim every name in old categories { result.has(name) }
+  claim if is_ascending(old categories) { result == old categories }
+
+  categories.sort()
+  prove if is_ascending(old categories) { categories == old categories } by {
+    permutation_sorted(categories, old categories, (a, b) => a < b)
+  }
+
+  proof dedup_keeps_ascending(categories)
+  categories.dedup()
+  categories
+}
+
 fn checked_body(body: Body) -> CheckedBody fails InvalidField {
   match body {
     :text(text) => CheckedBody { kind: :text, text: values.checked_text("body", text) }
@@ -77,21 +114,36 @@ fn checked_body(body: Body) -> CheckedBody fails InvalidField {
 
 // What content that an earlier version kept counts as today.
 pub fn Content.trimmed(self) -> Content {
-  var categories = nonblank(@categories).map(name => XmlText(trim(name)))
-  categories.sort()
-  categories.dedup()
+  claim if is_tidy(self) and has_nothing_to_trim(self) { result == self }
+  claim is_trimming_of(result, self)
 
-  authors = nonblank(@authors).map(name => XmlText(trim(name)))
-  Content { ..self, title: trim(@title), authors, categories }
+  Content {
+    ..self,
+    title: trim_kept(@title),
+    authors: nonblank(@authors).map(trim_kept),
+    categories: sorted_once_each(nonblank(@categories).map(trim_kept)),
+  }
 }
 
-fn nonblank(names: [XmlText]) -> List<XmlText> { names.filter(name => not trim(name).is_empty()) }
+// allow(slow-guard): copying the text goes through it anyway.
+fn trim_kept(text: XmlText) -> XmlText { trim(text) }
+
+fn nonblank(names: [XmlText]) -> List<XmlText> {
+  claim result == nonblank_of(names)
+
+  names.filter(name => not trim(name).is_empty())
+}
 
 // The entry as a site would give it. A name that's only white space is left out, since a run would
 // refuse it.
 pub fn entry_of(id: Str, content: Content) -> Entry {
   claim result.id == id
-  claim if is_tidy(content) { has_valid_content(result) and is_content_of(content, result) }
+  claim is_entry_of(result, content)
+  claim is_content_of(as_trimmed(content), result) by {
+    entry_gives_trimmed_content(result, content, as_trimmed(content))
+  }
+
+  claim if is_tidy(content) { has_valid_content(result) }
 
   Entry {
     id,
@@ -114,6 +166,13 @@ fn body_of(body: CheckedBody) -> Body {
 
 pub spec fn has_valid_content(entry: Entry) -> Bool {
   opaque
+  has_valid_fields(entry)
+    and (every name in entry.authors { not trimmed(name).is_empty() })
+    and (every name in entry.categories { not trimmed(name).is_empty() })
+}
+
+spec fn has_valid_fields(entry: Entry) -> Bool {
+  opaque
   is_valid_text(entry.title)
     and is_valid_time(entry.published)
     and (if entry.link is some(link) { is_valid_iri(link) })
@@ -123,18 +182,86 @@ pub spec fn has_valid_content(entry: Entry) -> Bool {
     and (every name in entry.categories { is_valid_name(name) })
 }
 
-// Each field is as the site gave it, apart from line ends, fractions of a second, and the order and
-// repetition of categories.
+// Each field is as the site gave it, apart from trimming, line ends, fractions of a second, and the
+// order and repetition of categories.
 pub spec fn is_content_of(content: Content, entry: Entry) -> Bool {
   opaque
-  content.title == with_line_feeds(entry.title)
+  has_fields_of(content, entry, text => with_line_feeds(trimmed(text)))
+}
+
+spec fn is_untrimmed_content_of(content: Content, entry: Entry) -> Bool {
+  opaque
+  has_fields_of(content, entry, text => with_line_feeds(text))
+}
+
+// `kept_as` says what becomes of a title, an author or a category.
+spec fn has_fields_of(content: Content, entry: Entry, kept_as: fn([u8]) -> [u8]) -> Bool {
+  content.title == kept_as(entry.title)
     and content.published == entry.published.seconds()
     and values.is_same_link(content.link, entry.link)
     and values.is_same_text(content.summary, entry.summary)
     and is_same_body(content.body, entry.body)
     and content.authors.size == entry.authors.size
-    and (every i, name in entry.authors { content.authors[i] == with_line_feeds(name) })
-    and are_same_categories(content.categories, entry.categories)
+    and (every i, name in entry.authors { content.authors[i] == kept_as(name) })
+    and are_same_categories(content.categories, entry.categories, kept_as)
+}
+
+// The entry has each field as it's kept, apart from any name that's only white space.
+pub spec fn is_entry_of(entry: Entry, content: Content) -> Bool {
+  opaque
+  entry.title == content.title
+    and entry.published.seconds() == content.published
+    and values.is_same_link(content.link, entry.link)
+    and values.is_same_text(content.summary, entry.summary)
+    and is_same_body(content.body, entry.body)
+    and are_nonblank_of(entry.authors, content.authors)
+    and are_nonblank_of(entry.categories, content.categories)
+}
+
+spec fn are_nonblank_of(given: [Text], kept: [XmlText]) -> Bool {
+  names = nonblank_of(kept)
+  given.size == names.size and every i, name in names { given[i] == name }
+}
+
+// The title, authors and categories are trimmed, and a name that this empties is dropped.
+spec fn is_trimming_of(content: Content, kept: Content) -> Bool {
+  authors = nonblank_of(kept.authors)
+  content == Content {
+    ..kept,
+    title: content.title,
+    authors: content.authors,
+    categories: content.categories,
+  }
+    and content.title == trimmed(kept.title)
+    and content.authors.size == authors.size
+    and (every i, name in authors { content.authors[i] == trimmed(name) })
+    and is_ascending(content.categories)
+    and (every name in nonblank_of(kept.categories) {
+      any category in content.categories { category == trimmed(name) }
+    })
+    and (every category in content.categories {
+      any name in nonblank_of(kept.categories) { category == trimmed(name) }
+    })
+}
+
+spec fn nonblank_of(names: [XmlText]) -> [XmlText] {
+  names.filter(name => not trimmed(name).is_empty())
+}
+
+pub spec fn as_trimmed(content: Content) -> Content {
+  opaque
+
+  claim is_trimming_of(result, content)
+
+  content.trimmed()
+}
+
+pub spec fn is_trimmed(content: Content) -> Bool { as_trimmed(content) == content }
+
+spec fn has_nothing_to_trim(content: Content) -> Bool {
+  has_bare_ends(content.title)
+    and (every name in content.authors { has_bare_ends(name) })
+    and (every name in content.categories { has_bare_ends(name) })
 }
 
 // What holds of all content that a run accepts, beyond what its type says.
@@ -142,9 +269,11 @@ pub spec fn is_tidy(content: Content) -> Bool {
   opaque
   (every name in content.authors { not name.is_empty() })
     and (every name in content.categories { not name.is_empty() })
-    and (every i in 1..content.categories.size {
-      content.categories[i - 1] < content.categories[i]
-    })
+    and is_ascending(content.categories)
+}
+
+spec fn is_ascending(names: [XmlText]) -> Bool {
+  every i in 1..names.size { names[i - 1] < names[i] }
 }
 
 spec fn is_same_body(kept: CheckedBody?, given: Body?) -> Bool {
@@ -157,12 +286,12 @@ spec fn is_same_body(kept: CheckedBody?, given: Body?) -> Bool {
   }
 }
 
-spec fn are_same_categories(kept: [XmlText], given: [Text]) -> Bool {
-  (every i in 1..kept.size { kept[i - 1] < kept[i] })
+spec fn are_same_categories(kept: [XmlText], given: [Text], kept_as: fn([u8]) -> [u8]) -> Bool {
+  is_ascending(kept)
     and (every name in given {
-      any category in kept { category == with_line_feeds(name) }
+      any category in kept { category == kept_as(name) }
     })
     and (every category in kept {
-      any name in given { category == with_line_feeds(name) }
+      any name in given { category == kept_as(name) }
     })
 }

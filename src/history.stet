@@ -1,7 +1,10 @@
 // A feed's history is a list of changes, oldest first. The last one for an id says how that entry
 // stands, as it does for a reader who has every page.
 
-import ./entry { Content, Entry, entry_of, has_valid_content, is_content_of, is_tidy }
+import ./entry {
+  Content, Entry, as_trimmed, entry_of, has_valid_content, is_content_of, is_entry_of, is_tidy,
+  is_trimmed,
+}
 import ./values { Iri, Time }
 
 // A version of an entry or, with no content, the notice of its removal.
@@ -13,7 +16,14 @@ pub spec fn latest(history: [Change], id: Str) -> Change? {
 }
 
 // An entry's content, unless it was removed or never published.
-pub spec fn shown(history: [Change], id: Str) -> Content? { (try latest(history, id)).content }
+pub spec fn written(history: [Change], id: Str) -> Content? { (try latest(history, id)).content }
+
+// The same once it's trimmed, which is how it's compared.
+pub spec fn shown(history: [Change], id: Str) -> Content? { as_trimmed(try written(history, id)) }
+
+pub spec fn are_trimmed(wanted: Map<Iri, Content>) -> Bool {
+  every _, content in wanted { is_trimmed(content) }
+}
 
 spec fn has_id(changes: [Change], id: Str) -> Bool {
   any change in changes { change.id == id }
@@ -68,6 +78,7 @@ pub fn backdated_id(history: [Change]) -> Iri? {
 
 // Returns the changes that bring a history up to the wanted entries, in the order to publish them.
 pub fn differences(history: [Change], wanted: Map<Iri, Content>, at: Time) -> List<Change> {
+  proved require are_trimmed(wanted)
   claim every change in result {
     change.at == at
       and change.content == wanted.get(change.id)
@@ -86,8 +97,8 @@ pub fn differences(history: [Change], wanted: Map<Iri, Content>, at: Time) -> Li
 
   var changes = List<Change>()
   for id, position in positions {
-    invariant every done, last in positions {
-      _rest.has(done) or wanted.get(done) == history[last].content or has_id(changes, done)
+    invariant every done, _ in positions {
+      _rest.has(done) or wanted.get(done) == shown(history, done) or has_id(changes, done)
     }
 
     content: read Content? = wanted.get(id)
@@ -97,8 +108,8 @@ pub fn differences(history: [Change], wanted: Map<Iri, Content>, at: Time) -> Li
   }
 
   for id, content in wanted {
-    invariant every done, last in positions {
-      wanted.get(done) == history[last].content or has_id(changes, done)
+    invariant every done, _ in positions {
+      wanted.get(done) == shown(history, done) or has_id(changes, done)
     }
 
     invariant every done, _ in wanted {
@@ -116,6 +127,8 @@ pub fn differences(history: [Change], wanted: Map<Iri, Content>, at: Time) -> Li
 
 // An earlier version may have kept white space that's now trimmed, and losing that isn't an edit.
 fn counts_as(kept: Content?, wanted: read Content?) -> Bool {
+  claim if wanted.map(as_trimmed) == wanted { result == (kept.map(as_trimmed) == wanted) }
+
   kept == wanted or (kept is some(content) and content.trimmed() == wanted)
 }
 
@@ -152,6 +165,8 @@ pub fn surviving_entries(history: [Change]) -> List<Entry> {
     has_valid_content(entry)
       and shown(history, entry.id) is some(content)
       and is_content_of(content, entry)
+      and written(history, entry.id) is some(kept)
+      and is_entry_of(entry, kept)
   }
 
   claim every id: Iri {

@@ -5,11 +5,11 @@ part proofs/record
 import json { Json }
 import ./archive { Page }
 import ./atom
-import ./entry { Content }
+import ./entry { Content, is_trimmed }
 import ./feed { FileName, Header, HoldSeconds, PageSize }
 import ./history {
-  Change, backdated_id, differences, extend, is_oldest_first, latest, latest_wins, misordered_id,
-  shown,
+  Change, are_trimmed, backdated_id, differences, extend, is_oldest_first, latest, latest_wins,
+  misordered_id, shown,
 }
 import ./markup
 import ./problem { Problem }
@@ -79,11 +79,14 @@ pub fn Record.of(
 // Starts a feed. Its entries count as updated when they were published, so that a site's back
 // catalog doesn't all look new.
 pub fn Record.first(take header: Header, wanted: Map<Iri, Content>, now: Time) -> Record {
+  proved require are_trimmed(wanted)
   claim every id: Iri { shown(result.history, id) == wanted.get(id) }
   claim latest_wins(result.history) and is_oldest_first(result.history)
   claim result.header == old header and result.updated == now and result.pages.is_empty()
   claim every change in result.history {
-    change.content is some(content) and change.at == min(content.published, now)
+    change.content is some(content)
+      and is_trimmed(content)
+      and change.at == min(content.published, now)
   }
 
   var history = differences([], wanted, now)
@@ -101,6 +104,8 @@ pub fn Record.update(
   wanted: Map<Iri, Content>,
   now: Time,
 ) -> List<Change> fails Problem {
+  proved require are_trimmed(wanted)
+
   // The history ends with just the wanted entries, each under the id that it was given.
   claim if succeeds {
     every id: Iri { shown(@history, id) == wanted.get(id) }
@@ -112,7 +117,10 @@ pub fn Record.update(
       if shown(old @history, id) == wanted.get(id) {
         latest(@history, id) == latest(old @history, id)
       } else {
-        latest(@history, id) is some(change) and change.at == @updated and change.at > old @updated
+        latest(@history, id) is some(change)
+          and change.at == @updated
+          and change.at > old @updated
+          and change.content == wanted.get(id)
       }
     }
   }
@@ -246,15 +254,17 @@ pub spec fn Record.is_fresh(self, change: Change, hold_seconds: Int) -> Bool {
   @updated < change.at + hold_seconds
 }
 
-// Each entry is as old as its date, but no newer than the run.
+// Each entry is trimmed, and as old as its date, but no newer than the run.
 pub spec fn Record.is_first_at(self, now: Int) -> Bool {
   @is_faithful() and @updated == now and every change in @history {
-    change.content is some(content) and change.at == min(content.published, now)
+    change.content is some(content)
+      and is_trimmed(content)
+      and change.at == min(content.published, now)
   }
 }
 
 // What was sealed stays. An entry keeps its time if it keeps its content, and otherwise has a
-// version or a removal notice at the feed's new time, which is later than all before it.
+// trimmed version or a removal notice at the feed's new time, which is later than all before it.
 pub spec fn Record.follows(self, before: Record) -> Bool {
   opaque
   before.pages.is_prefix_of(@pages)
@@ -267,6 +277,7 @@ pub spec fn Record.follows(self, before: Record) -> Bool {
         latest(@history, id) is some(change)
           and change.at == @updated
           and change.at > before.updated
+          and change.content == shown(@history, id)
       }
     }
 }

@@ -3,7 +3,7 @@
 import json
 import ../stablefeed { Document, Publication }
 import ./archive { Page }
-import ./entry { Entry, has_valid_content, is_content_of }
+import ./entry { Entry, has_valid_content, is_content_of, is_entry_of }
 import ./feed { Feed, is_header_of, is_valid_feed }
 import ./history { shown }
 import ./markup
@@ -37,7 +37,8 @@ pub spec fn can_carry_on(feed: Feed, previous: Str?) -> Bool {
   }
 }
 
-// The record has the feed and each entry as they were given, and no other entries.
+// The record has the feed and each entry as they were given, apart from trimming, and no other
+// entries.
 pub spec fn shows(record: Record, feed: Feed, entries: [Entry]) -> Bool {
   is_header_of(record.header, feed) and shows_entries(record, entries)
 }
@@ -49,6 +50,13 @@ pub spec fn shows_entries(record: Record, entries: [Entry]) -> Bool {
     and (every id: Iri {
       shown(record.history, id) is none or any entry in entries { entry.id == id }
     })
+}
+
+// Each entry even has the white space that its latest version was written with.
+pub spec fn are_as_written(entries: [Entry], record: Record) -> Bool {
+  every entry in entries {
+    history.written(record.history, entry.id) is some(content) and is_entry_of(entry, content)
+  }
 }
 
 // The feed's time stays, or becomes the run's unless that wouldn't move it forward.

@@ -35,7 +35,11 @@ table describe(flaw: Flaw) -> Str {
 // `Str.trim` would also take a form feed, which has to be refused.
 const white_space = ascii_set(" \t\n\r")
 
-pub fn trim(text: Str) -> Str { text.trim_chars(white_space) }
+pub fn trim(text: Str) -> Str {
+  claim result == trimmed(text)
+
+  text.trim_chars(white_space)
+}
 
 // Line ends become line feeds, as they would in a reader's XML parser.
 pub fn checked_text(field: Str, text: Str) -> XmlText fails InvalidField {
@@ -108,6 +112,26 @@ pub spec fn with_line_feeds(text: [u8]) -> [u8] {
   claim text.has('\r') or result == text
 
   text.replace("\r\n", "\n").replace("\r", "\n")
+}
+
+// All of a text from its first byte that isn't white space to its last.
+pub spec fn trimmed(text: [u8]) -> [u8] {
+  opaque
+
+  claim is_valid_text(result) == is_valid_text(text)
+  claim has_bare_ends(result)
+  claim if has_bare_ends(text) { result == text }
+
+  first = text.find_where(byte => not is_white_space(byte)) else return []
+  last = text.find_last_where(byte => not is_white_space(byte)) else return []
+  text[first..last + 1]
+}
+
+spec fn is_white_space(byte: u8) -> Bool { byte is ' ' | '\t' | '\n' | '\r' }
+
+// It neither begins nor ends with white space.
+pub spec fn has_bare_ends(text: [u8]) -> Bool {
+  text.is_empty() or not (is_white_space(text[0]) or is_white_space(text[text.size - 1]))
 }
 
 pub spec fn is_same_text(kept: XmlText?, given: Text?) -> Bool {
