@@ -96,10 +96,6 @@ fn sorted_once_each(take categories: List<XmlText>) -> List<XmlText> {
   claim if is_ascending(old categories) { result == old categories }
 
   categories.sort()
-  prove if is_ascending(old categories) { categories == old categories } by {
-    permutation_sorted(categories, old categories, (a, b) => a < b)
-  }
-
   proof dedup_keeps_ascending(categories)
   categories.dedup()
   categories

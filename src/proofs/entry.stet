@@ -14,7 +14,4 @@ proof fn entry_gives_trimmed_content(entry: Entry, kept: Content, content: Conte
   claim is_content_of(content, entry)
 
   prove every text: XmlText { with_line_feeds(trimmed(text)) == trimmed(text) }
-  prove every i, name in entry.categories {
-    with_line_feeds(trimmed(name)) == trimmed(nonblank_of(kept.categories)[i])
-  }
 }

@@ -28,6 +28,7 @@ pub proof fn line_feeds_keep_bare_ends(text: [u8]) {
   require has_bare_ends(text)
   claim has_bare_ends(with_line_feeds(text))
 
+  // There's a step for each of its two replacements.
   replace_keeps_ends(text, "\r\n")
   replace_keeps_ends(text.replace("\r\n", "\n"), "\r")
 }
