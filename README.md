@@ -41,6 +41,14 @@ An entry can also have a `link`, a `summary`, `authors` and `categories`, and it
 
 `publish` fails with a `Problem`, whose text says what's wrong, if a field is invalid, two entries share an id, or the record is damaged or is another feed's.
 
+## What's trimmed
+White space is taken off both ends of an entry's `title`, and of each of its `authors` and `categories`, so adding or losing it isn't an edit. That's the space, the tab, the line feed and the carriage return, and nothing else. A no-break space stays, and so does white space within the text. A character that XML forbids is refused, even at an end.
+
+- **Categories are sorted, and repeats dropped, once they're trimmed.** Authors keep their order and their repeats.
+- **A title that's only white space becomes empty.** Such an author or category is refused, as an empty one is, so leave it out if you split a text such as `"tides, fuel, "` at its commas.
+- **Summaries, bodies and the feed's own fields aren't trimmed.** An id or a link with white space is refused.
+- **Upgrading counts nothing as edited.** An entry that an earlier version published with such white space keeps it, on its page and in `rebuild`'s entries, until you really edit it. If it had an author or a category that was only white space, you now have to leave that out, which isn't an edit either. `rebuild` leaves it out of the entries for you.
+
 ## The hold
 Most readers only fetch the current page, so what you publish, correct or remove is held there for `hold_seconds`. That's a whole number from 0 up, and is 86,400, or a day, by default. A version or a notice is *fresh* while the feed's updated time is less than that long after its own. If any of the oldest `page_size` items is fresh, sealing stops there, and the current page stays longer. A first run dates entries by when they were published, so a back catalog is still sealed at once.
 
@@ -124,7 +132,8 @@ demo/main.stet publishes the posts in a JSON file. Edit or delete a post, and ru
 ## What's proved
 These are claims on `publish`, `rebuild`, `next_to_fetch` and the functions that they call, and laws in proved.stet. Those about a previous record suppose that it's just as a run returned it.
 - **Sealed pages.** The next run returns every sealed page with the same name and bytes, whatever it's given along with the record, unless it fails. A new page's name has at most 255 bytes.
-- **Entries.** In the new record, the latest version under each id is the entry that you passed, and every other entry is removed. Each field of an entry and of the feed's description is kept as you gave it, apart from line ends, fractions of a second, and the order and repetition of categories.
+- **Entries.** In the new record, the latest version under each id is the entry that you passed, and every other entry is removed. Each field of an entry and of the feed's description is kept as you gave it, apart from trimming, line ends, fractions of a second, and the order and repetition of categories.
+- **Trimming.** An entry that a run adds or edits loses all the white space at the ends of its title, authors and categories, and trimming takes nothing else. A version that's already in the record is compared as if it were trimmed, and had no name that's only white space. If that makes it the same, it stays just as it was.
 - **Times.** An entry whose content is the same keeps its time. After the first run, one that's added, edited or removed gets a version or a notice that's later than all before it. That has the time of the run, or the feed's last time plus a second if that's later. So the latest version is always the one with the latest time, with no ties. The record's changes are in order of time.
 - **Reach.** The current page is written from the feed that you passed and the changes that aren't sealed. Each document links to the one before it, and every version and notice in the record is written in full in one of them, so long as no earlier record was damaged.
 - **The hold.** A fresh version or notice in the new record, if no earlier run sealed it, is written in full on the current page, unless at least 19 times `page_size` items follow it.
@@ -132,7 +141,7 @@ These are claims on `publish`, `rebuild`, `next_to_fetch` and the functions that
 - **The XML.** A page is written exactly as src/markup.stet lays it out, with each field in its place, and every text, id and link escaped. Escaped text can't open a tag or end its quotes, and unescapes to what it was.
 - **Acceptance.** Invalid input is refused, and valid input is accepted on a first run. It's accepted on a later one too, unless the record is another feed's, the feed's URL names a sealed page, or the feed's time has reached the end of the year 9999. The record that a run returns is never refused as damaged.
 - **Repeats.** A run can be repeated on the record that it returned, at any valid time, and returns the same record and documents.
-- **Rebuilding.** If pages are accepted, the rebuilt record's current and sealed pages are the ones that you passed, byte for byte, and each is just what the package writes from its part of that record. The next run never refuses the record as damaged, and returns each of those sealed pages with the same name and bytes, unless it fails. The entries are the latest version of each that survives in the record, once each and with valid fields. That a run's own pages are accepted, and give that very run's record, is only tested.
+- **Rebuilding.** If pages are accepted, the rebuilt record's current and sealed pages are the ones that you passed, byte for byte, and each is just what the package writes from its part of that record. The next run never refuses the record as damaged, and returns each of those sealed pages with the same name and bytes, unless it fails. The entries are the latest version of each that survives in the record, less any author or category that's only white space, once each and with valid fields. That a run's own pages are accepted, and give that very run's record, is only tested.
 - **Fetching.** A text is only accepted if it's a whole page of the kind that you asked for, and the answer is that page's own link back. It's a plain file name with a number from 1 up, which after a sealed page is one less than that page's, so the names can't go on forever. Each call of `next_to_fetch` or `rebuild` ends.
 - No index or sum panics, though a call can still run out of memory.
 
@@ -145,6 +154,7 @@ The proofs stop at the layout in src/markup.stet, and take the code's word for w
 - That a sealed page gets a plain file name of its own, even after a record is lost. A name that wasn't plain would panic.
 - That a run's pages give back its record, and its entries in the order above, and that publishing those changes nothing, on a site that's edited at random. The record is also rebuilt from generated fields, from the first version's pages, and from 50,000 entries.
 - Which other pages are refused, and which page is named, by examples, by forged sealed pages, and by losing or changing each character of a current and a sealed page in turn.
+- That a new entry gives the same record and documents, byte for byte, with or without white space to trim, on generated entries. That untrimmed pages are still rebuilt, and that publishing their entries changes nothing, on generated entries and on pages that an earlier version wrote.
 - That a record which the first version saved is still read, that the two runs above bring subscribers up to date, and that the demo survives crashes and power cuts, with its record or without.
 - That a new program outside this project can add the package, and build and run both examples above. test/new_program.py takes the command, the access and the examples from this page, and then runs all of tests/ in that program.
 

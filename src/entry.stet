@@ -9,6 +9,7 @@ import ./values {
 
 pub type Body = text(Text) | html(Text)
 
+// White space is trimmed from both ends of the title, and of each author and category.
 pub data Entry {
   // An absolute URI that stays the same through every edit, such as "tag:example.com,2027:news/12".
   id: Text,
