@@ -130,25 +130,27 @@ demo/main.stet publishes the posts in a JSON file. Edit or delete a post, and ru
     cp demo/posts.json tmp/ && cd tmp && ./demo
 
 ## What's proved
-These are claims on `publish`, `rebuild`, `next_to_fetch` and the functions that they call, and laws in proved.stet. Those about a previous record suppose that it's just as a run returned it.
+These are claims on `publish`, `rebuild`, `next_to_fetch` and the functions that they call, and laws in proved.stet. They suppose that the previous record is just as a run returned it. They also take the code's word for what a valid id, link or URL is, and it refuses a few that are valid, as the next section says.
 - **Sealed pages.** The next run returns every sealed page with the same name and bytes, whatever it's given along with the record, unless it fails. A new page's name has at most 255 bytes.
-- **Entries.** In the new record, the latest version under each id is the entry that you passed, and every other entry is removed. Each field of an entry and of the feed's description is kept as you gave it, apart from trimming, line ends, fractions of a second, and the order and repetition of categories.
-- **Trimming.** An entry that a run adds or edits loses all the white space at the ends of its title, authors and categories, and trimming takes nothing else. A version that's already in the record is compared as if it were trimmed, and had no name that's only white space. If that makes it the same, it stays just as it was.
-- **Times.** An entry whose content is the same keeps its time. After the first run, one that's added, edited or removed gets a version or a notice that's later than all before it. That has the time of the run, or the feed's last time plus a second if that's later. So the latest version is always the one with the latest time, with no ties. The record's changes are in order of time.
-- **Reach.** The current page is written from the feed that you passed and the changes that aren't sealed. Each document links to the one before it, and every version and notice in the record is written in full in one of them, so long as no earlier record was damaged.
-- **The hold.** A fresh version or notice in the new record, if no earlier run sealed it, is written in full on the current page, unless at least 19 times `page_size` items follow it.
+- **Entries.** In the new record, the latest version under each id is the entry that you passed, and every other entry is removed. Each field is kept as you gave it, apart from trimming, line ends, fractions of a second, and the order and repetition of categories. In the feed's description, only line ends change.
+- **Trimming.** An entry that a run adds or edits loses all the white space at the ends of its title, authors and categories, and trimming takes nothing else. An entry that's already in the record stays just as it was if it differs from yours only by such white space, or by an author or category that's only white space.
+- **Times.** An entry whose content is the same keeps its time. After the first run, each addition, edit or removal gets the time of the run, or the feed's last time plus a second if that's later. So an entry's latest version or notice always has its latest time, with no ties. The record's changes are in order of time.
+- **Reach.** The current page is written from the feed that you passed and the changes that aren't sealed. Each document links to the one before it. Every version and notice in the record is written in full in one of them, so long as no earlier record was damaged.
+- **The hold.** A fresh version or notice is written in full on the current page, unless a later one has replaced it, an earlier run sealed it, or at least 19 times `page_size` items follow it.
 - **Sealing.** A new sealed page has exactly `page_size` items, and is only sealed from a current page of at least twice that many, or 20 times if one of those items is fresh. The current page is left with fewer than 20 times `page_size` items, and fewer than twice `page_size` unless one of its oldest `page_size` is fresh.
 - **The XML.** A page is written exactly as src/markup.stet lays it out, with each field in its place, and every text, id and link escaped. Escaped text can't open a tag or end its quotes, and unescapes to what it was.
 - **Acceptance.** Invalid input is refused, and valid input is accepted on a first run. It's accepted on a later one too, unless the record is another feed's, the feed's URL names a sealed page, or the feed's time has reached the end of the year 9999. The record that a run returns is never refused as damaged.
 - **Repeats.** A run can be repeated on the record that it returned, at any valid time, and returns the same record and documents.
-- **Rebuilding.** If pages are accepted, the rebuilt record's current and sealed pages are the ones that you passed, byte for byte, and each is just what the package writes from its part of that record. The next run never refuses the record as damaged, and returns each of those sealed pages with the same name and bytes, unless it fails. The entries are the latest version of each that survives in the record, less any author or category that's only white space, once each and with valid fields. That a run's own pages are accepted, and give that very run's record, is only tested.
-- **Fetching.** A text is only accepted if it's a whole page of the kind that you asked for, and the answer is that page's own link back. It's a plain file name with a number from 1 up, which after a sealed page is one less than that page's, so the names can't go on forever. Each call of `next_to_fetch` or `rebuild` ends.
-- No index or sum panics, though a call can still run out of memory.
+- **Rebuilding.** If your pages are accepted, the rebuilt record has just what they say, and gives those very pages, byte for byte. The next run never refuses the record as damaged, and returns each of those sealed pages with the same name and bytes, unless it fails. You get each surviving entry once, in its latest version and with valid fields, less any author or category that's only white space.
+- **Fetching.** A text is only accepted if it's a whole page of the kind that you asked for, and the answer is that page's own link back. It's a plain file name with a number from 1 up, which after a sealed page is one less than that page's, so the names can't go on forever. Each call of `next_to_fetch` or `rebuild` ends, though a forged page of 30 MB can take minutes.
+- **Panics.** No index or sum in this package's own code panics. That doesn't cover the libraries that it calls, such as those that read JSON, URLs and times, and a call can still run out of memory.
+
+Nothing proves that `rebuild` or `next_to_fetch` accepts a run's own pages, or that they give back that very run's record. Both are only tested.
 
 ## What's only tested
-The proofs stop at the layout in src/markup.stet, and take the code's word for what a valid URI is. These are tested:
+The proofs stop at the layout in src/markup.stet. These are tested:
 - That this layout is well-formed Atom from which every field reads back, by exact examples and by a strict parser on generated feeds and entries. Python's XML parser also reads the demo's pages. No real feed reader or Atom validator has been tried.
-- Which texts count as an absolute URI or a feed's URL, and what a refusal says. That check is looser than RFC 3987, and lets through characters such as `|` and `{`.
+- Which texts count as an absolute URI or a feed's URL, and what a refusal says. That check isn't quite RFC 3987's. It lets through characters such as `|` and `{`. It also refuses a few valid URIs, such as `myapp://12`, whose host is a number, and one with a percent escape in its host (see REVIEWS.md).
 - That a reader who resolves the links ends up with the latest version of every entry, and every removal, whether new or returning, on a site that's edited at random. That also covers `changed` and `removed`, that no page has an id twice, and that the order of the entries makes no difference.
 - The default page size and hold, and that with a hold of 0 three runs return the very record, sealed pages included, that the first version did. Which items are on each page, and in what order, is compared with a plain model on generated runs.
 - That a sealed page gets a plain file name of its own, even after a record is lost. A name that wasn't plain would panic.
@@ -160,13 +162,14 @@ The proofs stop at the layout in src/markup.stet, and take the code's word for w
 
 ## What's checked on each run
 A record is refused as damaged unless:
-- Its fields are valid, its changes are in order of time, and each entry's last change has that entry's latest time.
+- Its texts, URIs and times are valid, its changes are in order of time, and each entry's last change has that entry's latest time.
 - Each sealed page matches the number and the hash in its name, links to the page before it, and has the id and time of the last change that the record puts on it.
 
 It's proved that `publish` makes these checks. That they catch damage is tested, by losing or changing each ASCII character of a record in turn.
 
 They don't notice all damage:
 - If an entry's saved text, id or time is changed to another that's valid, its time may move with no edit, and a removal notice may be lost or name the wrong id. If a correction or a notice is dated back, but stays in order, subscribers may keep the old text.
+- If an entry is given an empty author or category, or its categories are put out of order, it may be written that way, and `rebuild` then refuses the page.
 - If the feed's own time is moved forward, every later change is dated after that.
 - If the newest pages are taken out whole, or an older record is restored, it reads as if they had never been sealed.
 - If the last page's boundary is moved back, some of its entries may be repeated on the next page, even beside their own corrections or notices.
