@@ -1,8 +1,5 @@
 # Notes
 
-## Open questions
-- Should an entry that an earlier version published with stray white space be published again without it? For now it isn't, until it's really edited, since an upgrade would then move its time with no edit, against rules 2, 7 and 14.
-
 ## Rules that must always hold
 1. My entry keeps its identifier, however I edit it, and even if I remove it and bring it back.
 2. An entry's updated time moves only when its content does, and then always forward, whatever my clock says.
