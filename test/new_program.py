@@ -44,15 +44,36 @@ def make_program(program):
     (program / "package.stet").write_text(f"{before}{limits}  {access}\n{after}")
 
 
-def build_example(program, position):
-    (program / "src/main.stet").write_text(from_readme(r"```stet\n(.*?)```", 2)[position])
-    run(program, "stet", "build", "-o", program / "tmp/example")
+def build_example(program, position, file_name="feed.xml", version="2.0"):
+    """Builds an example in which only the feed's URL, and the version that's released, are changed."""
+    source = from_readme(r"```stet\n(.*?)```", 2)[position]
+    source = source.replace("https://example.com/feed.xml", f"https://example.com/{file_name}")
+    (program / "src/main.stet").write_text(source.replace("2.0", version))
+    built = program / f"tmp/example-{position}-{file_name}-{version}"
+    run(program, "stet", "build", "-o", built)
+    return built
+
+
+def make_demo_site(site):
+    """Leaves a record, a sealed page with posts 2 and 1, and feed.xml with 5, 4 and 3."""
+    site.mkdir()
+    run(PACKAGE, "stet", "build", "demo/main.stet", "-o", site.parent / "demo")
+    shutil.copy(PACKAGE / "demo/posts.json", site)
+    run(site, site.parent / "demo")
+    (site / "posts.json").unlink()
+
+
+def check_refusal(site, command, reason):
+    before = sorted(site.rglob("*")), files_in(site)
+    ended = subprocess.run(command, cwd=site, capture_output=True, text=True)
+    assert ended.returncode == 1 and reason in ended.stderr, f"it should fail with {reason}: {ended}"
+    assert (sorted(site.rglob("*")), files_in(site)) == before, "a refusal changed the files"
 
 
 def check_example(program, site):
-    build_example(program, 0)
+    example = build_example(program, 0)
     site.mkdir()
-    run(site, program / "tmp/example")
+    run(site, example)
     written = files_in(site)
     assert sorted(written) == ["feed-record.json", "public/feed.xml"], sorted(written)
 
@@ -66,32 +87,58 @@ def check_example(program, site):
 
     # Times are kept in whole seconds, so an earlier repeat couldn't show one that moves.
     time.sleep(1)
-    run(site, program / "tmp/example")
+    run(site, example)
     assert files_in(site) == written, "a repeat changed the files"
 
 
-def check_example_with_no_record(program, new_site, old_site):
-    build_example(program, 1)
-    new_site.mkdir()
-    run(new_site, program / "tmp/example")
-    assert titles_in(new_site) == [["Tide tables 2.0"]]
+def check_release_job(program, site):
+    job = build_example(program, 1)
+    make_demo_site(site)
+    (site / "feed-record.json").unlink()
 
-    # This site has only the pages that the demo wrote.
-    old_site.mkdir()
-    run(PACKAGE, "stet", "build", "demo/main.stet", "-o", program / "tmp/demo")
-    shutil.copy(PACKAGE / "demo/posts.json", old_site)
-    run(old_site, program / "tmp/demo")
-    (old_site / "posts.json").unlink()
-    (old_site / "feed-record.json").unlink()
+    *sealed, current = titles_in(site)
+    run(site, job)
+    assert titles_in(site) == [*sealed, ["Tide tables 2.0", *current]]
 
-    *sealed, current = titles_in(old_site)
-    run(old_site, program / "tmp/example")
-    assert titles_in(old_site) == [*sealed, ["Tide tables 2.0", *current]]
-
-    written = files_in(old_site)
+    written = files_in(site)
     time.sleep(1)
-    run(old_site, program / "tmp/example")
-    assert files_in(old_site) == written, "a repeat changed the files"
+    run(site, job)
+    assert files_in(site) == written, "a repeat changed the files"
+
+
+def check_renaming(program, site):
+    jobs = [build_example(program, 1, "all.atom", version) for version in ["2.1", "2.2"]]
+    make_demo_site(site)
+    (site / "feed-record.json").unlink()
+    check_refusal(site, [jobs[0]], "all.atom")
+
+    before = files_in(site)
+    sealed, current = titles_in(site)
+    shutil.copy(site / "public/feed.xml", site / "public/all.atom")
+    for job in jobs:
+        run(site, job)
+
+    after = files_in(site)
+    assert titles_in(site) == [["Tide tables 2.2", "Tide tables 2.1", *current], sealed, current]
+    assert link_back(after.pop("public/all.atom")) == link_back(before["public/feed.xml"])
+    assert after == before, "another file has changed"
+
+
+def check_new_feed(program, site):
+    job = build_example(program, 1)
+    site.mkdir()
+    check_refusal(site, [job], "feed.xml")
+    run(site, job, new_feed_flag())
+    assert sorted(files_in(site)) == ["public/feed.xml"] and titles_in(site) == [["Tide tables 2.0"]]
+
+
+def new_feed_flag():
+    return from_readme(r"run the job once with `([^`]*)`")[0]
+
+
+def link_back(xml):
+    link = ElementTree.fromstring(xml).find(f"{ATOM}link[@rel='prev-archive']")
+    return None if link is None else link.get("href").split("/")[-1]
 
 
 def titles_in(site):
@@ -113,5 +160,7 @@ with tempfile.TemporaryDirectory() as temporary:
     program = Path(temporary) / "program"
     make_program(program)
     check_example(program, Path(temporary) / "site")
-    check_example_with_no_record(program, Path(temporary) / "new", Path(temporary) / "old")
+    check_release_job(program, Path(temporary) / "released")
+    check_renaming(program, Path(temporary) / "renamed")
+    check_new_feed(program, Path(temporary) / "new")
     check_interface(program)
