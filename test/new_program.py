@@ -5,6 +5,7 @@ The demo and the tests import the package where it stands, so they can't show th
 it's added. `stet add` proves its guards, which takes about a minute after any change to the source.
 """
 
+import itertools
 import re
 import shlex
 import shutil
@@ -15,7 +16,9 @@ from pathlib import Path
 from xml.etree import ElementTree
 
 ATOM = "{http://www.w3.org/2005/Atom}"
+REMOVAL = "{http://purl.org/atompub/tombstones/1.0}deleted-entry"
 PACKAGE = Path.cwd()
+DEMO_IDS = {f"tag:example.com,2027:news/{number}" for number in range(1, 6)}
 
 
 def from_readme(pattern, count=1):
@@ -63,11 +66,21 @@ def make_demo_site(site):
     (site / "posts.json").unlink()
 
 
-def check_refusal(site, command, reason):
+def refusal(site, *command):
+    """Runs a command, and returns what it said if it failed, in which case it has to write nothing."""
     before = sorted(site.rglob("*")), files_in(site)
     ended = subprocess.run(command, cwd=site, capture_output=True, text=True)
-    assert ended.returncode == 1 and reason in ended.stderr, f"it should fail with {reason}: {ended}"
-    assert (sorted(site.rglob("*")), files_in(site)) == before, "a refusal changed the files"
+    if ended.returncode == 0:
+        return None
+
+    assert ended.returncode == 1, ended
+    assert (sorted(site.rglob("*")), files_in(site)) == before, f"a refusal changed the files in {site}"
+    return ended.stderr
+
+
+def check_refusal(site, command, reason):
+    said = refusal(site, command)
+    assert said and reason in said, f"{command.name} should fail with {reason}, and said {said}"
 
 
 def check_example(program, site):
@@ -110,7 +123,7 @@ def check_renaming(program, site):
     jobs = [build_example(program, 1, "all.atom", version) for version in ["2.1", "2.2"]]
     make_demo_site(site)
     (site / "feed-record.json").unlink()
-    check_refusal(site, [jobs[0]], "all.atom")
+    check_refusal(site, jobs[0], "all.atom")
 
     before = files_in(site)
     sealed, current = titles_in(site)
@@ -127,9 +140,59 @@ def check_renaming(program, site):
 def check_new_feed(program, site):
     job = build_example(program, 1)
     site.mkdir()
-    check_refusal(site, [job], "feed.xml")
+    check_refusal(site, job, "feed.xml")
     run(site, job, new_feed_flag())
     assert sorted(files_in(site)) == ["public/feed.xml"] and titles_in(site) == [["Tide tables 2.0"]]
+
+
+def sites_after_mishaps(folder, file_name):
+    """Yields the demo's site with its current page under this name, and each file whole, cut or lost."""
+    make_demo_site(folder)
+    files = files_in(folder)
+    [sealed] = [name for name in files if "-archive-" in name]
+    current = f"public/{file_name}"
+    files[current] = files["public/feed.xml"]
+
+    for fates in itertools.product(["whole", "cut", "empty", "lost"], repeat=3):
+        fate_of = dict(zip(["feed-record.json", sealed, current], fates))
+        site = folder / "-".join(fates)
+        (site / "public").mkdir(parents=True)
+        for name, text in files.items():
+            fate = fate_of.get(name, "whole")
+            if fate != "lost":
+                (site / name).write_bytes({"whole": text, "cut": text[:100], "empty": b""}[fate])
+
+        yield site, *fates
+
+
+def check_release_job_loses_nothing(program, folder, file_name):
+    """Whatever the feed is called and its site has lost, two releases carry on from it or are refused."""
+    jobs = {version: build_example(program, 1, file_name, version) for version in ["2.1", "2.2"]}
+    for site, _, sealed, current in sites_after_mishaps(folder, file_name):
+        expected = set(DEMO_IDS)
+        for version, job in jobs.items():
+            is_accepted = refusal(site, job) is None
+            assert is_accepted == (sealed == current == "whole"), f"{job.name} in {site.name}"
+            if is_accepted:
+                expected.add(f"tag:example.com,2027:news/tides-{version}")
+                assert ids_reached(site, file_name) == expected, f"{job.name} lost entries in {site.name}"
+
+        # Saying that the feed is new never replaces a page.
+        is_accepted = refusal(site, jobs["2.1"], new_feed_flag()) is None
+        assert is_accepted == (current == "lost"), f"a new feed in {site.name}"
+
+
+def ids_reached(site, name):
+    """Returns the id of each entry and notice that a reader finds by following the links."""
+    ids = set()
+    while name:
+        xml = (site / "public" / name).read_bytes()
+        page = ElementTree.fromstring(xml)
+        ids |= {entry.findtext(ATOM + "id") for entry in page.findall(ATOM + "entry")}
+        ids |= {notice.get("ref") for notice in page.findall(REMOVAL)}
+        name = link_back(xml)
+
+    return ids
 
 
 def new_feed_flag():
@@ -161,6 +224,9 @@ with tempfile.TemporaryDirectory() as temporary:
     make_program(program)
     check_example(program, Path(temporary) / "site")
     check_release_job(program, Path(temporary) / "released")
+    for name in ["all.atom", "feed.xml", "atom"]:
+        check_release_job_loses_nothing(program, Path(temporary) / f"releases-{name}", name)
+
     check_renaming(program, Path(temporary) / "renamed")
     check_new_feed(program, Path(temporary) / "new")
     check_interface(program)
