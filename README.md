@@ -64,14 +64,14 @@ import io
 import feeds/stablefeed { Entry, Feed, Rebuilt }
 
 // Your site may ask its web server instead. Return none only if there's no such file, as for a 404,
-// and fail on any other error, or an outage would start the feed again.
+// and fail on any other error, or an outage could pass for a feed that's new.
 fn fetch(name: Str) -> Text? {
   if io.exists("public/{name}") { io.read_text("public/{name}") } else { none }
 }
 
-// Returns none if the feed has never been published.
-fn served_feed() -> Rebuilt? {
-  current = try fetch("feed.xml")
+// Returns none if there's no current page with this name.
+fn served_feed(file_name: Str) -> Rebuilt? {
+  current = try fetch(file_name)
   var sealed = Map<Text, Text>(), next = stablefeed.next_to_fetch(none, current)
   while next is some(name) {
     xml = fetch(name) else break  // `rebuild` then names it as missing.
@@ -82,7 +82,7 @@ fn served_feed() -> Rebuilt? {
   stablefeed.rebuild(current, sealed)
 }
 
-fn main() {
+fn main() -> u8 {
   feed = Feed {
     id: "tag:example.com,2027:news",
     title: "Harbor News",
@@ -96,7 +96,16 @@ fn main() {
     published: Moment.from_seconds(1_799_312_400),
   }
 
-  served = served_feed()
+  file_name = feed.url.cut_last('/').1 else panic("a URL has a slash")
+  served = served_feed(file_name)
+  is_new = Env.args().has("--new-feed")
+  if served is none and not is_new {
+    return io.report(1, "{file_name} is missing. If the feed is new, pass --new-feed.")
+  }
+
+  if served is not none and is_new {
+    return io.report(1, "{file_name} exists, so the feed isn't new. Leave out --new-feed.")
+  }
 
   // If the job is repeated, its entry is already among these.
   others = (served?.entries else []).filter(entry => entry.id != release.id)
@@ -104,9 +113,12 @@ fn main() {
 
   io.make_folders("public")
   for document in publication.documents { io.save("public/{document.name}", document.xml) }
+  0
 }
 ```
 
+- **To start a feed,** run the job once with `--new-feed`. A missing page can't be told from a new feed, so without that the job fails, names the file and writes nothing. It also fails if you pass that and the page exists, so it can't stay in a script and hide a later loss.
+- **To rename the feed, first copy the current page to its new name,** and then change the URL. After the next run, replace the old file with a redirect, since subscribers and sealed pages still point there.
 - **`next_to_fetch` names the next page,** or returns none at the oldest. Give it the name that you last fetched, or none for the current page, and the text that you got. Its answer is a plain file name in the feed's folder. Whatever a server sends, the names come to an end or to a refusal.
 - **`rebuild` returns the record of the run that wrote the current page,** and ignores any file that the links don't reach. Its `entries` have the latest version of each surviving entry. They go by updated time, then published time, then id, all from the greatest. Publishing them with that record, the same feed and the same settings changes nothing. For 50,000 entries of 2 KB, following the names takes about a second, and rebuilding about two.
 - **Both fail with a `PageProblem`,** and repair and skip nothing. `:missing(name)` is a linked page that you didn't pass. `:damaged(name, reason)` is one that isn't byte for byte as the package writes pages, doesn't match its name, is out of its place, is another feed's, has an id twice, or has times that a record couldn't have. There the name is none for the current page. So don't let a host reformat your pages.
@@ -159,6 +171,7 @@ The proofs stop at the layout in src/markup.stet. These are tested:
 - That a new entry gives the same record and documents, byte for byte, with or without white space to trim, on generated entries. That untrimmed pages are still rebuilt, and that publishing their entries changes nothing, on generated entries and on pages that an earlier version wrote.
 - That a record which the first version saved is still read, that the two runs above bring subscribers up to date, and that the demo survives crashes and power cuts, with its record or without.
 - That a new program outside this project can add the package, and build and run both examples above. test/new_program.py takes the command, the access and the examples from this page, and then runs all of tests/ in that program.
+- That the release job carries on from the page that its URL names, or else fails and writes nothing, with each of a site's files whole, cut short, empty or lost.
 
 ## What's checked on each run
 A record is refused as damaged unless:

@@ -18,7 +18,8 @@ fn main() {
   }
 
   posts = json.decode_strict<List<Post>>(io.read("posts.json"))
-  publication = stablefeed.publish(feed, posts.map(entry_of), previous_record(), Clock.now())
+  previous = previous_record(feed.url)
+  publication = stablefeed.publish(feed, posts.map(entry_of), previous, Clock.now())
 
   // The record goes first, so that readers never see anything that the next run doesn't know of.
   io.save("feed-record.json", publication.record)
@@ -34,11 +35,12 @@ fn main() {
   Console.print("{publication.changed.size} added or edited, {publication.removed.size} removed")
 }
 
-// Returns none only if the feed has never been published.
-fn previous_record() -> Text? {
+// Returns none only if there's neither a record nor a current page.
+fn previous_record(feed_url: Str) -> Text? {
   if read_if_there("feed-record.json") is some(record) { return record }
 
-  current = try read_if_there("public/feed.xml")
+  file_name = feed_url.cut_last('/').1 else panic("a URL has a slash")
+  current = try read_if_there("public/{file_name}")
   var sealed = Map<Text, Text>(), next = stablefeed.next_to_fetch(none, current)
   while next is some(name) {
     xml = read_if_there("public/{name}") else break  // `rebuild` then names it as missing.

@@ -113,6 +113,13 @@ test "without its record it carries on from its pages, whatever else is beside t
   expect io.read_text("public/feed.xml").contains(`deleted-entry ref="tag:example.com,2027:news/1"`)
 }
 
+test "without its record it carries on from the page that its URL names" {
+  _ = lose_record()
+  record = previous_record("https://example.com/feed.xml")
+  io.rename("public/feed.xml", "public/all.atom")
+  expect record is not none and previous_record("https://example.com/all.atom") == record
+}
+
 fn check_refusal(reason: Str) {
   before = copy Fs.files
   expect main() == 1 and Fs.files == before
