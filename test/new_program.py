@@ -104,6 +104,12 @@ def check_example(program, site):
     assert files_in(site) == written, "a repeat changed the files"
 
 
+def check_example_with_lost_record(program, site):
+    make_demo_site(site)
+    (site / "feed-record.json").unlink()
+    check_refusal(site, build_example(program, 0), "record can be rebuilt")
+
+
 def check_release_job(program, site):
     job = build_example(program, 1)
     make_demo_site(site)
@@ -223,6 +229,7 @@ with tempfile.TemporaryDirectory() as temporary:
     program = Path(temporary) / "program"
     make_program(program)
     check_example(program, Path(temporary) / "site")
+    check_example_with_lost_record(program, Path(temporary) / "lost")
     check_release_job(program, Path(temporary) / "released")
     for name in ["all.atom", "feed.xml", "atom"]:
         check_release_job_loses_nothing(program, Path(temporary) / f"releases-{name}", name)
