@@ -171,6 +171,18 @@ def sites_after_mishaps(folder, file_name):
         yield site, *fates
 
 
+def check_example_loses_nothing(program, folder, file_name):
+    """Whatever the feed is called and its site has lost, no new feed replaces a current page."""
+    example = build_example(program, 0, file_name)
+    for site, record, _, current in sites_after_mishaps(folder, file_name):
+        is_accepted = refusal(site, example) is None
+        is_new = record == current == "lost"
+        if is_accepted and not is_new:
+            assert ids_reached(site, file_name) == DEMO_IDS, f"{example.name} lost entries in {site.name}"
+
+        assert is_accepted == (record == "whole" or is_new), f"{example.name} in {site.name}"
+
+
 def check_release_job_loses_nothing(program, folder, file_name):
     """Whatever the feed is called and its site has lost, two releases carry on from it or are refused."""
     jobs = {version: build_example(program, 1, file_name, version) for version in ["2.1", "2.2"]}
@@ -229,11 +241,12 @@ with tempfile.TemporaryDirectory() as temporary:
     program = Path(temporary) / "program"
     make_program(program)
     check_example(program, Path(temporary) / "site")
-    check_example_with_lost_record(program, Path(temporary) / "lost")
     check_release_job(program, Path(temporary) / "released")
     for name in ["all.atom", "feed.xml", "atom"]:
+        check_example_loses_nothing(program, Path(temporary) / f"examples-{name}", name)
         check_release_job_loses_nothing(program, Path(temporary) / f"releases-{name}", name)
 
+    check_example_with_lost_record(program, Path(temporary) / "lost")
     check_renaming(program, Path(temporary) / "renamed")
     check_new_feed(program, Path(temporary) / "new")
     check_interface(program)
