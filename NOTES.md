@@ -18,7 +18,7 @@
 15. I'm only ever told to fetch a plain file name. Whatever a server sends, following those names comes to an end or to a refusal, and nothing panics.
 16. A new entry is published the same, byte for byte, with or without white space at the ends of its title, authors and categories.
 17. Trimming takes nothing else from what I wrote.
-18. README.md's release job carries on from the page that its URL names, and starts a new feed only if I ask.
+18. Neither of README.md's examples replaces my current page with a new feed. The release job carries on from the page that its URL names, and starts a feed only if I ask.
 
 ## Other rules
 - Content is every field of an entry but its id. Line-end style, white space that's trimmed, the order or repetition of categories, and fractions of a second aren't changes. The order of authors is.

@@ -8,7 +8,7 @@ Add it with `stet add PATH/TO/THIS/FOLDER feeds/stablefeed`, and call `publish`.
 import io
 import feeds/stablefeed { Entry, Feed }
 
-fn main() {
+fn main() -> u8 {
   feed = Feed {
     id: "tag:example.com,2027:news",
     title: "Harbor News",
@@ -24,18 +24,24 @@ fn main() {
   }
 
   previous = if io.exists("feed-record.json") { io.read_text("feed-record.json") } else { none }
+  file_name = feed.url.cut_last('/').1 else panic("a URL has a slash")
+  if previous is none and io.exists("public/{file_name}") {
+    return io.report(1, "{file_name} has no record. The record can be rebuilt from the pages.")
+  }
+
   publication = stablefeed.publish(feed, [entry], previous, Clock.now())
 
   io.save("feed-record.json", publication.record)
   io.make_folders("public")
   for document in publication.documents { io.save("public/{document.name}", document.xml) }
+  0
 }
 ```
 
 - **Pass all of your entries on every run,** in any order. One that's left out is removed. `publication.changed` and `publication.removed` list the ids that a run affects, so you can look before you save.
 - **Make each id from something that no edit changes,** such as a row's number. It's an absolute URI, and a different id is a different entry.
 - **Save the record first, and then the documents in order,** one run at a time. Each run returns every page, so the next one makes up for a crash. You can skip a document that `is_sealed` if its file exists. Then sync the folder before you save the current page, as the demo does, or a power cut could leave a link to a missing page.
-- **Keep the record, and don't edit or serve it,** or else rebuild it on each run, as below. It holds the sealed pages, so it's about twice the size of all the pages together. A run on 100,000 entries of 2 KB takes about 3 seconds, with a record of 520 MB and a few GB of memory.
+- **Keep the record, and don't edit or serve it,** or else rebuild it on each run, as below. A run with no record starts a new feed, so the example fails instead if it finds a current page. The record holds the sealed pages, so it's about twice the size of all the pages together. A run on 100,000 entries of 2 KB takes about 3 seconds, with a record of 520 MB and a few GB of memory.
 
 An entry can also have a `link`, a `summary`, `authors` and `categories`, and its body can be `:text(…)`. A feed can have a `subtitle`, a `link`, a `page_size`, which is 25 by default, and a `hold_seconds`. Once the current page has twice `page_size` entries and notices, the oldest `page_size` are sealed into a page such as `feed-archive-1-5c0f3e9a71b2d846.xml`, in the same folder, unless one of them is still held. A sealed page keeps the text of an entry that's later corrected or removed.
 
@@ -171,7 +177,7 @@ The proofs stop at the layout in src/markup.stet. These are tested:
 - That a new entry gives the same record and documents, byte for byte, with or without white space to trim, on generated entries. That untrimmed pages are still rebuilt, and that publishing their entries changes nothing, on generated entries and on pages that an earlier version wrote.
 - That a record which the first version saved is still read, that the two runs above bring subscribers up to date, and that the demo survives crashes and power cuts, with its record or without.
 - That a new program outside this project can add the package, and build and run both examples above. test/new_program.py takes the command, the access and the examples from this page, and then runs all of tests/ in that program.
-- That the release job carries on from the page that its URL names, or else fails and writes nothing, with each of a site's files whole, cut short, empty or lost.
+- That neither example replaces a current page with a new feed, that the release job carries on from the page that its URL names, and that a refusal writes nothing. They're run with each of a site's files whole, cut short, empty or lost.
 
 ## What's checked on each run
 A record is refused as damaged unless:
