@@ -93,13 +93,30 @@ test "wherever one run stops and the next loses power, no link is broken" {
 
 const sample_posts: [u8] = embed "posts.json"
 
-// Runs on the five posts, and deletes the record and post 1. Returns the sealed page's name.
-fn lose_record() -> Text {
+// Runs on the five posts, and returns the sealed page's name.
+fn publish_sample() -> Text {
   io.save("posts.json", sample_posts)
   expect main() == 0
+  io.list_names("public").first_where(name => name != "feed.xml") else panic("one is sealed")
+}
+
+test "a sealed page that's damaged is written again" {
+  path: Path = "public/{publish_sample()}"
+  page = io.read(path)
+  damaged =
+    each(copy page[..100], [], page.replace("Winter", "Winner"), page[..100] + [0xff] + page[101..])
+
+  io.save(path, damaged)
+  expect main() == 0 and io.read(path) == page
+  expect Console.out.utf8_lossy().lines().last() == "0 added or edited, 0 removed"
+}
+
+// Runs on the five posts, and deletes the record and post 1. Returns the sealed page's name.
+fn lose_record() -> Text {
+  name = publish_sample()
   io.remove("feed-record.json")
   io.save("posts.json", json.encode(json.decode<List<Post>>(sample_posts)[1..]))
-  io.list_names("public").first_where(name => name != "feed.xml") else panic("one is sealed")
+  name
 }
 
 test "without its record it carries on from its pages, whatever else is beside them" {
@@ -130,6 +147,13 @@ test "if a sealed page is missing too, it names that page and writes nothing" {
   name = lose_record()
   io.remove("public/{name}")
   check_refusal("the sealed page {name} is missing")
+}
+
+test "if a sealed page is damaged too, it names that page and writes nothing" {
+  name = lose_record()
+  page = io.read("public/{name}")
+  io.save("public/{name}", each(copy page[..100], page[..100] + [0xff] + page[101..]))
+  check_refusal(name)
 }
 
 test "if the current page is damaged, it doesn't start the feed again" {
