@@ -111,6 +111,55 @@ test "a sealed page that's damaged is written again" {
   expect Console.out.utf8_lossy().lines().last() == "0 added or edited, 0 removed"
 }
 
+type Damage = lose | cut(size: u16) | change(at: u16, byte: u8) | add(u8) | replace_by(file: u8)
+type PostCount = Int where 0 <= it <= 9
+
+// What happens to a site between two runs. A file is picked by its position in public/.
+data Round { damages: List<(u8, Damage)>, post_count: PostCount }
+
+type Rounds = List<Round> where it.size <= 3
+
+fn pick_page(file: u8) -> Path? {
+  names = io.list_names("public")
+  if names.is_empty() { none } else { "public/{names[Int(file) % names.size]}" }
+}
+
+fn inflict(file: u8, damage: Damage) {
+  path = pick_page(file) else return
+  var page = io.read(path)
+  match damage {
+    :lose => return io.remove(path)
+    :cut(size) => page.truncate(size)
+    :change(at, byte) => if not page.is_empty() { page[Int(at) % page.size] = byte }
+    :add(byte) => page.push(byte)
+    :replace_by(other) => page = io.read(pick_page(other) else path)
+  }
+
+  io.save(path, page)
+}
+
+test "a run leaves each page as it returned it, and writes no whole sealed one" (rounds: Rounds) {
+  _ = publish_sample()
+  for round in rounds {
+    for (file, damage) in round.damages { inflict(file, damage) }
+    before = io.list("public").map(file => (file.name, file.stat, io.read("public/{file.name}")))
+
+    _ = tasks.sleep(48h)  // This ends the hold, so that later runs seal more pages.
+    write_posts(List.filled_by(round.post_count, i => i + 1))
+    expect main() == 0
+
+    // Only the run's very pages give back its record.
+    pages = Map.of(io.list_names("public"), name => (name, io.read_text("public/{name}")))
+    expect stablefeed.rebuild(pages["feed.xml"], pages).record == io.read_text("feed-record.json")
+
+    for (name, stat, page) in before {
+      if name != "feed.xml" and page == pages[name].bytes {
+        expect io.stat("public/{name}") == stat
+      }
+    }
+  }
+}
+
 // Runs on the five posts, and deletes the record and post 1. Returns the sealed page's name.
 fn lose_record() -> Text {
   name = publish_sample()
