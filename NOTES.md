@@ -19,6 +19,7 @@
 16. A new entry is published the same, byte for byte, with or without white space at the ends of its title, authors and categories.
 17. Trimming takes nothing else from what I wrote.
 18. Neither of README.md's examples replaces my current page with a new feed. The release job carries on from the page that its URL names, and starts a feed only if I ask.
+19. After a run of the demo succeeds, every page that the links reach is on the disk just as that run returned it.
 
 ## Other rules
 - Content is every field of an entry but its id. Line-end style, white space that's trimmed, the order or repetition of categories, and fractions of a second aren't changes. The order of authors is.

@@ -40,7 +40,7 @@ fn main() -> u8 {
 
 - **Pass all of your entries on every run,** in any order. One that's left out is removed. `publication.changed` and `publication.removed` list the ids that a run affects, so you can look before you save.
 - **Make each id from something that no edit changes,** such as a row's number. It's an absolute URI, and a different id is a different entry.
-- **Save the record first, and then the documents in order,** one run at a time. Each run returns every page, so the next one makes up for a crash. You can skip a document that `is_sealed` if its file exists. Then sync the folder before you save the current page, as the demo does, or a power cut could leave a link to a missing page.
+- **Save the record first, and then the documents in order,** one run at a time. Each run returns every page, so the next one makes up for a crash or a broken upload. You can skip a document that `is_sealed` only if its file already has the same bytes. Then sync the folder before you save the current page, as the demo does, or a power cut could leave a link to a missing page.
 - **Keep the record, and don't edit or serve it,** or else rebuild it on each run, as below. A run with no record starts a new feed, so the example fails instead if it finds a current page. The record holds the sealed pages, so it's about twice the size of all the pages together. A run on 100,000 entries of 2 KB takes about 3 seconds, with a record of 520 MB and a few GB of memory.
 
 An entry can also have a `link`, a `summary`, `authors` and `categories`, and its body can be `:text(…)`. A feed can have a `subtitle`, a `link`, a `page_size`, which is 25 by default, and a `hold_seconds`. Once the current page has twice `page_size` entries and notices, the oldest `page_size` are sealed into a page such as `feed-archive-1-5c0f3e9a71b2d846.xml`, in the same folder, unless one of them is still held. A sealed page keeps the text of an entry that's later corrected or removed.
@@ -142,7 +142,7 @@ If you start a new record instead, as you must to erase sealed text, one run isn
 Every entry then counts as updated now, and each of those ids gets a notice. That reaches subscribers so long as your clock has passed the old feed's updated time. They're all fresh, so the current page can start out long, and on a large site reaches its ceiling.
 
 ## The demo
-demo/main.stet publishes the posts in a JSON file. Edit or delete a post, and run it again to see what changes in public/. If you delete feed-record.json, it rebuilds that from public/. If those pages are refused, it says why, fails and writes nothing.
+demo/main.stet publishes the posts in a JSON file. Edit or delete a post, and run it again to see what changes in public/. It writes a sealed page again if its file differs from what the run returned, and otherwise leaves it alone. If you delete feed-record.json, it rebuilds that from public/. If those pages are refused, it says why, fails and writes nothing.
 
     stet build demo/main.stet -o tmp/demo
     cp demo/posts.json tmp/ && cd tmp && ./demo
@@ -175,7 +175,7 @@ The proofs stop at the layout in src/markup.stet. These are tested:
 - That a run's pages give back its record, and its entries in the order above, and that publishing those changes nothing, on a site that's edited at random. The record is also rebuilt from generated fields, from the first version's pages, and from 50,000 entries.
 - Which other pages are refused, and which page is named, by examples, by forged sealed pages, and by losing or changing each character of a current and a sealed page in turn.
 - That a new entry gives the same record and documents, byte for byte, with or without white space to trim, on generated entries. That untrimmed pages are still rebuilt, and that publishing their entries changes nothing, on generated entries and on pages that an earlier version wrote.
-- That a record which the first version saved is still read, that the two runs above bring subscribers up to date, and that the demo survives crashes and power cuts, with its record or without.
+- That a record which the first version saved is still read, that the two runs above bring subscribers up to date, and that the demo survives crashes and power cuts, with its record or without. With its record, the demo also mends pages that are damaged at random.
 - That a new program outside this project can add the package, and build and run both examples above. test/new_program.py takes the command, the access and the examples from this page, and then runs all of tests/ in that program.
 - That neither example replaces a current page with a new feed, that the release job carries on from the page that its URL names, and that a refusal writes nothing. They're run with each of a site's files whole, cut short, empty or lost.
 

@@ -33,8 +33,8 @@ pub type Flaw = values.Flaw
 pub data Document {
   name: Text,
   xml: Text,
-  // A sealed page never changes, so it can be cached forever, and needn't be written if it exists.
-  // If you skip one, sync its folder before you write the current page.
+  // A sealed page never changes, so it can be cached forever, and needn't be written if its file
+  // has these very bytes. If you skip one, sync its folder before you write the current page.
   is_sealed: Bool,
 }
 

@@ -29,11 +29,14 @@ fn main() {
 
     // A page that's skipped may have been left by a crash, with its name not yet on the disk.
     if not document.is_sealed { io.sync_parent(path) }
-    if not (document.is_sealed and io.exists(path)) { io.save(path, document.xml) }
+    if not (document.is_sealed and is_saved(path, document.xml)) { io.save(path, document.xml) }
   }
 
   Console.print("{publication.changed.size} added or edited, {publication.removed.size} removed")
 }
+
+// This compares bytes, since a damaged file may not be text.
+fn is_saved(path: Path, xml: Str) -> Bool { io.exists(path) and io.read(path) == xml.bytes }
 
 // Returns none only if there's neither a record nor a current page.
 fn previous_record(feed_url: Str) -> Text? {
