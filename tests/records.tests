@@ -2,6 +2,7 @@
 
 import stablefeed { Entry, Feed, Publication, publish, rebuild }
 import ./reader { Reader }
+import ./restarting { start_again }
 import ./sample { minute, news, post, without_hold }
 import ./served { current_of, sealed_of }
 
@@ -183,9 +184,8 @@ test "a new record that's started as README.md says brings subscribers up to dat
   lost = publish(feed, [post(1), post(2, "Secret"), post(3, "Secret"), post(4)], none, minute(10))
   subscriber = after_reading(Reader {}, lost)
 
-  stand_ins = publish(feed, [post(2, ""), post(3, "")], none, minute(20))
   entries = [post(1, "Corrected"), post(4)]
-  run = publish(feed, entries, stand_ins.record, minute(20))
+  run = start_again(feed, [post(2, ""), post(3, "")], entries, minute(20))
 
   // An entry with neither a link nor a body is published with empty content.
   expect after_reading(subscriber, run).surviving()

@@ -1,0 +1,43 @@
+// Tests of the two runs by which README.md starts a new record.
+
+import stablefeed { Document, Entry, Feed, Publication, publish }
+import ./page { read_page }
+import ./sample { january, layout, news, numbers_on, post, without_hold }
+import ./served { story }
+
+// Returns the second run, which is the one that's saved.
+pub fn start_again(feed: Feed, stand_ins: [Entry], entries: [Entry], now: Moment) -> Publication {
+  first = publish(feed, stand_ins, none, now)
+  publish(feed, entries, first.record, now)
+}
+
+fn stand_in(index: Int, published: Moment) -> Entry { Entry { ..post(101 + index, ""), published } }
+
+fn stories(count: Size) -> List<Entry> { List.filled_by(count, i => story(i + 1)) }
+
+fn after_removing(count: Size, feed: Feed, day: Int) -> Publication {
+  start_again(feed, List.filled_by(count, i => stand_in(i, january(day))), stories(5), january(8))
+}
+
+// How many notices and entries a page has.
+fn counts_on(document: Document) -> (Int, Int) {
+  items = read_page(document.xml).items
+  (items.count((_, seen) => seen.entry is none), items.count((_, seen) => seen.entry is not none))
+}
+
+test "60 removed ids leave just a current page, with their notices" {
+  run = after_removing(60, news(), each(1, 8))
+  expect run.documents.map(counts_on) == [(60, 5)]
+  expect numbers_on(run.documents[0]).ends_with(" 5 4 3 2 1")
+}
+
+test "600 removed ids seal only notices" {
+  run = after_removing(600, news(), each(1, 8))
+  expect run.documents.map(counts_on) == [(25, 0), (25, 0), (25, 0), (25, 0), (25, 0), (475, 5)]
+  expect numbers_on(run.documents[5]).ends_with(" 5 4 3 2 1")
+}
+
+test "with small pages and no hold, the notices are sealed before the entries" {
+  run = after_removing(4, without_hold(2), each(1, 8))
+  expect layout(run) == "-102 -101 | -104 -103 | 2 1 | 5 4 3"
+}
