@@ -1,6 +1,6 @@
 // Tests of the two runs by which README.md starts a new record.
 
-import stablefeed { Document, Entry, Feed, Publication, publish }
+import stablefeed { Document, Entry, Feed, HoldSeconds, PageSize, Publication, publish }
 import ./page { read_page }
 import ./sample { january, layout, news, numbers_on, post, without_hold }
 import ./served { story }
@@ -40,4 +40,36 @@ test "600 removed ids seal only notices" {
 test "with small pages and no hold, the notices are sealed before the entries" {
   run = after_removing(4, without_hold(2), each(1, 8))
   expect layout(run) == "-102 -101 | -104 -103 | 2 1 | 5 4 3"
+}
+
+type Count = Int where 0 <= it <= 5
+
+// Each stand-in's date is given in seconds from the time of the runs.
+data Site { page_size: PageSize, hold_seconds: HoldSeconds, dates: List<i32>, entry_count: Count }
+
+fn check_pages(site: Site) {
+  Site { page_size, hold_seconds, dates, entry_count } = site
+  now = january(8)
+  stand_ins = List.filled_by(dates.size, i => stand_in(i, now + Duration.from_seconds(dates[i])))
+  entries = stories(entry_count)
+  run = start_again(Feed { ..news(), page_size, hold_seconds }, stand_ins, entries, now)
+
+  var noticed = List<Text>(), shown = List<Text>()
+  for document in run.documents {
+    for id, seen in read_page(document.xml).items {
+      if seen.entry is none { noticed.push(id) } else { shown.push(id) }
+    }
+  }
+
+  expect shown.sorted() == entries.map(entry => entry.id).sorted()
+  expect noticed.sorted() == stand_ins.map(entry => entry.id).sorted()
+}
+
+test "the pages have just the real entries, and a notice for each removed id" (site: Site) {
+  check_pages(site)
+}
+
+test "that's so even if there are enough stand-ins to reach the ceiling" {
+  dates = List.filled(each(20, 61, 1000), i32(each(-604_800, 0, 60)))
+  check_pages(Site { page_size: each(1, 25), hold_seconds: each(0, 86_400), dates, entry_count: 5 })
 }
