@@ -20,6 +20,7 @@
 17. Trimming takes nothing else from what I wrote.
 18. Neither of README.md's examples replaces my current page with a new feed. The release job carries on from the page that its URL names, and starts a feed only if I ask.
 19. After a run of the demo succeeds, every page that the links reach is on the disk just as that run returned it.
+20. If I start a new record as README.md says, no stand-in is in any document that I save, and each removed id gets its notice.
 
 ## Other rules
 - Content is every field of an entry but its id. Line-end style, white space that's trimmed, the order or repetition of categories, and fractions of a second aren't changes. The order of authors is.

@@ -136,10 +136,10 @@ Rebuild it from your pages, as above, which loses nothing.
 If they're refused and you have no good copies, restore the record's newest backup. Subscribers may then keep an entry that was added and removed since, or an edit that was made and undone since.
 
 If you start a new record instead, as you must to erase sealed text, one run isn't enough. It would date each entry by its published time, and have no removal notices, so subscribers would keep what they have. Make two runs:
-1. With no record, pass only an entry with an empty title under each id that you've removed, if there are any. You needn't save anything.
-2. With the record from that run, pass your real entries, and save the result as usual.
+1. With no record, pass only a stand-in entry with an empty title under each id that you've removed, if there are any. Pass your feed as `Feed { ..feed, page_size: Int.max_value() }`, so that no stand-in is sealed for good. Save nothing from this run.
+2. With the record from that run, pass your feed with its usual settings and your real entries, and save the result as usual.
 
-Every entry then counts as updated now, and each of those ids gets a notice. That reaches subscribers so long as your clock has passed the old feed's updated time. They're all fresh, so the current page can start out long, and on a large site reaches its ceiling.
+Every entry then counts as updated now, and each stand-in is replaced by a notice. That reaches subscribers so long as your clock has passed the old feed's updated time. They're all fresh, so the current page can start out long, and on a large site reaches its ceiling.
 
 ## The demo
 demo/main.stet publishes the posts in a JSON file. Edit or delete a post, and run it again to see what changes in public/. It writes a sealed page again if its file differs from what the run returned, and otherwise leaves it alone. If you delete feed-record.json, it rebuilds that from public/. If those pages are refused, it says why, fails and writes nothing.
@@ -175,7 +175,7 @@ The proofs stop at the layout in src/markup.stet. These are tested:
 - That a run's pages give back its record, and its entries in the order above, and that publishing those changes nothing, on a site that's edited at random. The record is also rebuilt from generated fields, from the first version's pages, and from 50,000 entries.
 - Which other pages are refused, and which page is named, by examples, by forged sealed pages, and by losing or changing each character of a current and a sealed page in turn.
 - That a new entry gives the same record and documents, byte for byte, with or without white space to trim, on generated entries. That untrimmed pages are still rebuilt, and that publishing their entries changes nothing, on generated entries and on pages that an earlier version wrote.
-- That a record which the first version saved is still read, that the two runs above bring subscribers up to date, and that the demo survives crashes and power cuts, with its record or without. With its record, the demo also mends pages that are damaged at random.
+- That a record which the first version saved is still read, that the two runs above bring subscribers up to date and leave no stand-in on any page, and that the demo survives crashes and power cuts, with its record or without. With its record, the demo also mends pages that are damaged at random.
 - That a new program outside this project can add the package, and build and run both examples above. test/new_program.py takes the command, the access and the examples from this page, and then runs all of tests/ in that program.
 - That neither example replaces a current page with a new feed, that the release job carries on from the page that its URL names, and that a refusal writes nothing. They're run with each of a site's files whole, cut short, empty or lost.
 

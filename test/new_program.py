@@ -228,6 +228,12 @@ def titles_in(site):
     return [[entry.findtext(ATOM + "title") for entry in page.findall(ATOM + "entry")] for page in pages]
 
 
+def check_first_run_of_new_record():
+    """README.md's two runs have no example, so the tests have to pass the feed that it prints."""
+    feed = from_readme(r"Pass your feed as `([^`]*)`")[0]
+    assert f"publish({feed}, stand_ins, none," in (PACKAGE / "tests/restarting.tests").read_text()
+
+
 def check_interface(program):
     """Runs every test of the public interface as the program's own, on the package that it added."""
     shutil.copytree(PACKAGE / "tests", program / "tests")
@@ -249,4 +255,5 @@ with tempfile.TemporaryDirectory() as temporary:
     check_example_with_lost_record(program, Path(temporary) / "lost")
     check_renaming(program, Path(temporary) / "renamed")
     check_new_feed(program, Path(temporary) / "new")
+    check_first_run_of_new_record()
     check_interface(program)

@@ -7,7 +7,7 @@ import ./served { story }
 
 // Returns the second run, which is the one that's saved.
 pub fn start_again(feed: Feed, stand_ins: [Entry], entries: [Entry], now: Moment) -> Publication {
-  first = publish(feed, stand_ins, none, now)
+  first = publish(Feed { ..feed, page_size: Int.max_value() }, stand_ins, none, now)
   publish(feed, entries, first.record, now)
 }
 
