@@ -1,0 +1,83 @@
+// Tests of which ids and links are accepted, and that they come back as they were spelled.
+
+import stablefeed { Entry, Feed, publish, rebuild }
+import ./page { read_page }
+import ./sample { january, layout, news }
+import ./served { current_of, sealed_of, site, story }
+
+// Uses the address as every id and link, and follows it onto the page and back.
+fn check_accepted(address: Str) {
+  feed = Feed { ..news(), id: address, link: address }
+  entry = Entry { ..story(1), id: address, link: address }
+  run = publish(feed, [entry], none, january(6))
+  page = read_page(current_of(run))
+  expect page.feed == feed and page.items[address].entry == entry
+
+  rebuilt = rebuild(current_of(run), Map())
+  expect rebuilt.record == run.record and rebuilt.entries == [entry]
+
+  later = publish(feed, [], run.record, january(7))
+  expect read_page(current_of(later)).items[address].entry is none
+}
+
+fn check_refused(address: Str) {
+  for entry in [Entry { ..story(1), id: address }, Entry { ..story(1), link: address }] {
+    expect publish(news(), [entry], none, january(6)) fails :invalid_entry(_, _)
+  }
+
+  for feed in [Feed { ..news(), id: address }, Feed { ..news(), link: address }] {
+    expect publish(feed, [], none, january(6)) fails :invalid_feed(_)
+  }
+}
+
+// The folder ends in a slash.
+fn check_served_from(folder: Str) {
+  feed = Feed { ..site(), url: "{folder}feed.xml" }
+  run = publish(feed, List.filled_by(5, i => story(i + 1)), none, january(6))
+  expect layout(run) == "2 1 | 5 4 3"
+
+  links = read_page(current_of(run)).links
+  expect links["self"] == feed.url and links["prev-archive"].starts_with("{folder}feed-archive-1-")
+  expect rebuild(current_of(run), sealed_of(run)).record == run.record
+}
+
+test "an id or a link may have an unusual host" {
+  check_accepted(
+    each(
+      "myapp://12",
+      "app://1.2.3",
+      "post://news:123456",
+      "https://[v1.a]/",
+      "https://Z0.0.0.1/x",
+      "https://b%C3%BCcher.example/",
+      "https://bücher.example/",
+    )
+  )
+}
+
+test "a link may have characters that browsers leave unescaped" {
+  check_accepted(`https://example.com/a|b{c}`)
+}
+
+test "an id or a link that's relative or malformed is refused" {
+  check_refused(
+    each(
+      "/1",
+      "//example.com/1",
+      "https:///x",
+      "https://exa%zzmple.com/",
+      "https://example.com:80a/",
+      "https://[::1/",
+      "myapp://12 ",
+    )
+  )
+}
+
+test "a feed can be served from a host that has percent escapes" {
+  check_served_from("https://b%C3%BCcher.example/")
+}
+
+test "a feed's URL still has to be a web address that can be fetched" {
+  url = each("myapp://12/feed.xml", "https:///feed.xml", "https://example.com:65536/feed.xml")
+  expect publish(Feed { ..news(), url }, [], none, january(6)) fails :invalid_feed(_)
+}
