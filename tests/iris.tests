@@ -1,6 +1,7 @@
 // Tests of which ids and links are accepted, and that they come back as they were spelled.
 
 import stablefeed { Entry, Feed, publish, rebuild }
+import ./grammar { HostForm, Iri, Ipv6 }
 import ./page { read_page }
 import ./sample { january, layout, news }
 import ./served { current_of, sealed_of, site, story }
@@ -80,4 +81,31 @@ test "a feed can be served from a host that has percent escapes" {
 test "a feed's URL still has to be a web address that can be fetched" {
   url = each("myapp://12/feed.xml", "https:///feed.xml", "https://example.com:65536/feed.xml")
   expect publish(Feed { ..news(), url }, [], none, january(6)) fails :invalid_feed(_)
+}
+
+test "every IRI is accepted, except a web address with no host" (iri: Iri) {
+  address = iri.spelling()
+  if iri.is_web_address_with_no_host() { check_refused(address) } else { check_accepted(address) }
+}
+
+test "a feed can be served from any host" (host: HostForm, port: u16?) {
+  folder = "https://{host.spelling()}{port.map(number => ":{number}") else ""}/news/"
+  if host.spelling() != "" { return check_served_from(folder) }
+
+  feed = Feed { ..news(), url: "{folder}feed.xml" }
+  expect publish(feed, [], none, january(6)) fails :invalid_feed(_)
+}
+
+test "an IPv6 address may have its gap anywhere" {
+  gap = (each(0..8), each(0..8))
+  address = Ipv6 { groups: [0xa01; 8], gap, ends_in_ipv4: each(false, true), is_long: false }
+  check_served_from("https://{HostForm.ipv6(address).spelling()}/")
+}
+
+test "no IRI can be given a character that ends it in a text" (iri: Iri, position: u8) {
+  characters = iri.spelling().char_list().map(character => "{character}")
+  at = Int(position) % (characters.size + 1)
+  for stray in [" ", "\t", "\n", "\u{7f}", "\"", "<", ">", "\\", "\u{ffff}"] {
+    check_refused(characters[..at].join("") + stray + characters[at..].join(""))
+  }
 }
