@@ -21,11 +21,13 @@
 18. Neither of README.md's examples replaces my current page with a new feed. The release job carries on from the page that its URL names, and starts a feed only if I ask.
 19. After a run of the demo succeeds, every page that the links reach is on the disk just as that run returned it.
 20. If I start a new record as README.md says, no stand-in is in any document that I save, and each removed id gets its notice.
+21. A valid id or link is never refused as invalid, and comes back from my pages as I spelled it.
 
 ## Other rules
 - Content is every field of an entry but its id. Line-end style, white space that's trimmed, the order or repetition of categories, and fractions of a second aren't changes. The order of authors is.
 - A version in the record is compared as if it were trimmed, and had no author or category that's only white space. A run refuses such a name even if the record has it.
 - Ids are compared as they're spelled, as Atom requires.
+- An id or a link that only browsers would take, such as one with `|` in its path, is accepted so long as its host and port are ordinary ones. So `myapp://post/a|b` is accepted, and `myapp://12/a|b` isn't.
 - On a feed's first run, an entry's updated time is its published time, or the time of the run if that's earlier. After that, whatever a run changes gets the time of the run, even a backdated entry.
 - An entry that's dated in the future is published at once. A site that schedules entries leaves them out until they're due.
 - If the clock hasn't passed the feed's last updated time, a run uses that time plus one second. A clock that leaps ahead isn't refused, since it can't be told from a quiet spell.
@@ -39,7 +41,7 @@
 - A new version replaces one that's still on the current page, so no page has an id twice.
 - A removal always gets a notice, which takes a place on a page and is sealed like an entry. It doesn't erase sealed text, so a site that must do that starts a new record and deletes the old pages.
 - At the ceiling the oldest items are sealed, fresh or not, and of one run's changes the removals go first. A reader who only fetches the current page may never see those.
-- The feed's URL is http or https, with no query or fragment. It ends in a file name of letters, digits, dots, hyphens and underscores, which doesn't begin with a dot and isn't a sealed page's.
+- The feed's URL is http or https, with no query or fragment. It may have any host that a link may, but a port is at most five digits and at most 65535. It ends in a file name of letters, digits, dots, hyphens and underscores, which doesn't begin with a dot and isn't a sealed page's.
 - A sealed page is named after the feed's file, or after feed.xml if that would make its name longer than 255 bytes.
 - A feed may change anything but its id. Sealed pages keep their old title, author and names. Their links are relative, so they survive a move to a new host or folder. If the file name changes, their links to the current page need a redirect from the old one.
 - An archive page has no link to the next one, since adding that would change it.

@@ -39,7 +39,7 @@ fn main() -> u8 {
 ```
 
 - **Pass all of your entries on every run,** in any order. One that's left out is removed. `publication.changed` and `publication.removed` list the ids that a run affects, so you can look before you save.
-- **Make each id from something that no edit changes,** such as a row's number. It's an absolute URI, and a different id is a different entry.
+- **Make each id from something that no edit changes,** such as a row's number. It's an absolute URI, and a different id is a different entry. An id or a link can be any IRI by RFC 3987, except an http or https one with no host, and is published as you spell it.
 - **Save the record first, and then the documents in order,** one run at a time. Each run returns every page, so the next one makes up for a crash or a broken upload. You can skip a document that `is_sealed` only if its file already has the same bytes. Then sync the folder before you save the current page, as the demo does, or a power cut could leave a link to a missing page.
 - **Keep the record, and don't edit or serve it,** or else rebuild it on each run, as below. A run with no record starts a new feed, so the example fails instead if it finds a current page. The record holds the sealed pages, so it's about twice the size of all the pages together. A run on 100,000 entries of 2 KB takes about 3 seconds, with a record of 520 MB and a few GB of memory.
 
@@ -148,7 +148,7 @@ demo/main.stet publishes the posts in a JSON file. Edit or delete a post, and ru
     cp demo/posts.json tmp/ && cd tmp && ./demo
 
 ## What's proved
-These are claims on `publish`, `rebuild`, `next_to_fetch` and the functions that they call, and laws in proved.stet. They suppose that the previous record is just as a run returned it. They also take the code's word for what a valid id, link or URL is, and it refuses a few that are valid, as the next section says.
+These are claims on `publish`, `rebuild`, `next_to_fetch` and the functions that they call, and laws in proved.stet. They suppose that the previous record is just as a run returned it. They also take the code's word for what a valid id, link or URL is, which is only tested.
 - **Sealed pages.** The next run returns every sealed page with the same name and bytes, whatever it's given along with the record, unless it fails. A new page's name has at most 255 bytes.
 - **Entries.** In the new record, the latest version under each id is the entry that you passed, and every other entry is removed. Each field is kept as you gave it, apart from trimming, line ends, fractions of a second, and the order and repetition of categories. In the feed's description, only line ends change.
 - **Trimming.** An entry that a run adds or edits loses all the white space at the ends of its title, authors and categories, and trimming takes nothing else. An entry that's already in the record stays just as it was if it differs from yours only by such white space, or by an author or category that's only white space.
@@ -168,7 +168,7 @@ Nothing proves that `rebuild` or `next_to_fetch` accepts a run's own pages, or t
 ## What's only tested
 The proofs stop at the layout in src/markup.stet. These are tested:
 - That this layout is well-formed Atom from which every field reads back, by exact examples and by a strict parser on generated feeds and entries. Python's XML parser also reads the demo's pages. No real feed reader or Atom validator has been tried.
-- Which texts count as an absolute URI or a feed's URL, and what a refusal says. That check isn't quite RFC 3987's. It lets through characters such as `|` and `{`. It also refuses a few valid URIs, such as `myapp://12`, whose host is a number, and one with a percent escape in its host (see REVIEWS.md).
+- Which texts count as an absolute URI or a feed's URL, and what a refusal says. IRIs that are drawn from RFC 3987's grammar are accepted, and come back from the pages as they were spelled. The check is looser than that grammar, and often lets through characters such as `|` and `{`.
 - That a reader who resolves the links ends up with the latest version of every entry, and every removal, whether new or returning, on a site that's edited at random. That also covers `changed` and `removed`, that no page has an id twice, and that the order of the entries makes no difference.
 - The default page size and hold, and that with a hold of 0 three runs return the very record, sealed pages included, that the first version did. Which items are on each page, and in what order, is compared with a plain model on generated runs.
 - That a sealed page gets a plain file name of its own, even after a record is lost. A name that wasn't plain would panic.

@@ -1,6 +1,6 @@
 // What a site says about its feed as a whole, and the checked form in which that's kept.
 
-import url
+import ./iri
 import ./values {
   InvalidField, Iri, XmlText, is_valid_iri, is_valid_name, is_valid_text, with_line_feeds,
 }
@@ -70,11 +70,9 @@ fn split_url(text: Str) -> (Iri, FileName)? {
     folder + file_name == text and text.bytes.ends_with("/" + file_name)
   }
 
-  ascii = values.masked(text)
-  parts = try url.parse(ascii)
-  scheme = try parts.normalized_scheme()
-  if scheme != "http" and scheme != "https" { return none }
-  if (try parts.raw_host).is_empty() or parts.path.is_empty() { return none }
+  // This takes any host, which is checked below along with the rest of the folder.
+  parts = try Url.raw_parts(text)
+  if not iri.is_web_scheme(try parts.scheme) or parts.path.is_empty() { return none }
   if parts.query is not none or parts.fragment is not none { return none }
 
   (folder, file_name) = text.cut_last('/')

@@ -3,7 +3,7 @@
 part proofs/values
 
 import time
-import url
+import ./iri
 
 // Text that any XML parser reads back exactly, once it's escaped.
 pub type XmlText = Text where is_xml_text(it)
@@ -152,11 +152,4 @@ fn is_xml_text(text: Str) -> Bool {
     and not text.contains("\u{ffff}")
 }
 
-fn is_iri(text: Str) -> Bool {
-  is_xml_text(text) and url.parse(masked(text))?.raw_scheme is not none
-}
-
-// An IRI as url.parse can take it, which is in ASCII. Other characters go where a URI allows "_".
-pub fn masked(iri: Str) -> Text {
-  iri.bytes.map(byte => if byte < 128 { byte } else { u8('_') }).utf8_lossy()
-}
+fn is_iri(text: Str) -> Bool { is_xml_text(text) and iri.is_absolute(text) }
