@@ -1,7 +1,7 @@
 // Tests of the addresses at which a feed can be served.
 
 import stablefeed { Feed, publish }
-import ./page { read_page }
+import ./support/atom_parser { read_page }
 import ./sample { minute, news, post, without_hold }
 
 fn served_at(address: Str) -> Feed { Feed { ..without_hold(1), url: address } }

@@ -1,7 +1,7 @@
 // Follows every field of an entry and of a feed from `publish` to the XML, and back.
 
 import stablefeed { Entry, Feed, publish, rebuild }
-import ./page { Seen, read_page }
+import ./support/atom_parser { Seen, read_page }
 import ./sample { minute, news, post }
 import ./served { current_of, sealed_of }
 

@@ -1,7 +1,7 @@
 // Tests of how long a change is held on the current page.
 
 import stablefeed { Entry, Feed, Publication, publish }
-import ./page { read_page }
+import ./support/atom_parser { read_page }
 import ./sample { january, layout, news, numbers_on, post }
 
 // These are published a minute apart, from a minute past midnight.

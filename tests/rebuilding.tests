@@ -1,7 +1,7 @@
 // Tests of getting a record and its entries back from the pages that a site serves.
 
 import stablefeed { Entry, Feed, publish, rebuild }
-import ./page { read_page }
+import ./support/atom_parser { read_page }
 import ./sample { january, layout, posts }
 import ./served { current_of, entries_b, forged, run_a, run_b, sealed_of, site, story }
 

@@ -1,7 +1,7 @@
 // Tests of a record that a site has kept, whole and damaged.
 
 import stablefeed { Entry, Feed, Publication, publish, rebuild }
-import ./reader { Reader }
+import ./support/feed_reader { Reader }
 import ./restarting { start_again }
 import ./sample { minute, news, post, without_hold }
 import ./served { current_of, sealed_of }

@@ -1,7 +1,7 @@
 // Tests of the two runs by which README.md starts a new record.
 
 import stablefeed { Document, Entry, Feed, HoldSeconds, PageSize, Publication, publish }
-import ./page { read_page }
+import ./support/atom_parser { read_page }
 import ./sample { january, layout, news, numbers_on, post, without_hold }
 import ./served { story }
 

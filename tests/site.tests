@@ -1,7 +1,7 @@
 // A small site's first two days, as its owner would check them.
 
 import stablefeed { Document, Entry, Feed, Problem, Publication, publish }
-import ./page { Seen, read_page }
+import ./support/atom_parser { Seen, read_page }
 import ./sample { january }
 
 const prefix = "tag:example.com,2027:news/"

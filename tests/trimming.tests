@@ -1,7 +1,7 @@
 // Tests of the white space that's taken off an entry's title, authors and categories.
 
 import stablefeed { Entry, Feed, Publication, publish }
-import ./page { Seen, read_page }
+import ./support/atom_parser { Seen, read_page }
 import ./sample { january, layout }
 import ./served { current_of, sealed_of, site, story }
 

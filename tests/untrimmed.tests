@@ -1,7 +1,7 @@
 // Tests of a feed that was published before titles, authors and categories were trimmed.
 
 import stablefeed { Entry, Publication, next_to_fetch, publish, rebuild }
-import ./page { read_page }
+import ./support/atom_parser { read_page }
 import ./sample { january, layout }
 import ./served { current_of, sealed_of, site, story }
 

@@ -3,7 +3,7 @@
 
 import stablefeed { Body, Entry, Feed }
 import time
-import ./xml { Element }
+import ./xml_parser { Element }
 
 // An entry's version or, with no entry, its removal.
 pub data Seen { updated: Moment, entry: Entry? }
@@ -19,7 +19,7 @@ pub data Page {
 }
 
 pub fn read_page(document: Str) -> Page {
-  var root = xml.parse(document) else panic("this isn't well formed: {document}")
+  var root = xml_parser.parse(document) else panic("this isn't well formed: {document}")
   if root.name != "feed"
       or root.attributes.get("xmlns") != "http://www.w3.org/2005/Atom"
       or root.attributes.get("xmlns:at") != "http://purl.org/atompub/tombstones/1.0" {

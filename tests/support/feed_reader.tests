@@ -2,7 +2,7 @@
 
 import stablefeed { Entry }
 import url
-import ./page { Seen, read_page }
+import ./atom_parser { Seen, read_page }
 
 pub data Reader { entries: Map<Text, Seen> = Map(), archives: Set<Text> = Set() }
 
