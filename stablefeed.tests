@@ -1,10 +1,9 @@
 import ./src/entry { untrimmed_content_of }
+import ./tests/support/spelling { spelled }
 
 const pieces: List<Text> = [" ", "\t", "\n", "\r", "a", "b", "\u{a0}"]
 
 type Picks = List<u8> where 1 <= it.size <= 4
-
-fn text_of(picks: [u8]) -> Text { picks.map(pick => pieces[pick % pieces.size]).join("") }
 
 // `is_blank` would count a no-break space too.
 fn has_more_than_white_space(name: Str) -> Bool { name.bytes.any(byte => byte > ' ') }
@@ -14,10 +13,10 @@ data Draft { title: Picks, authors: List<Picks>, categories: List<Picks> }
 test "any untrimmed version is rebuilt, and publishing it again changes nothing" (draft: Draft) {
   var given = Entry {
     id: "urn:post:1",
-    title: text_of(draft.title),
+    title: spelled(draft.title, pieces),
     published: Moment.from_seconds(0),
-    authors: draft.authors.map(picks => text_of(picks)),
-    categories: draft.categories.map(picks => text_of(picks)),
+    authors: draft.authors.map(picks => spelled(picks, pieces)),
+    categories: draft.categories.map(picks => spelled(picks, pieces)),
   }
 
   // This is the record that an earlier version would have made.

@@ -1,8 +1,10 @@
 // Tests of the addresses at which a feed can be served.
 
 import stablefeed { Feed, publish }
-import ./support/atom_parser { read_page }
 import ./sample { minute, news, post, without_hold }
+import ./support/atom_parser { read_page }
+import ./support/spelling { spelled }
+import ./support/verdict { verdict }
 
 fn served_at(address: Str) -> Feed { Feed { ..without_hold(1), url: address } }
 
@@ -23,16 +25,11 @@ const pieces: List<Text> = [
 
 type Choices = List<u8> where it.size <= 3
 
-fn spelled(choices: [u8]) -> Text { choices.map(choice => pieces[choice % pieces.size]).join("") }
-
-fn is_accepted(feed: Feed) -> Bool {
-  _ = publish(feed, [], none, minute(10)) catch _ { return false }
-  true
-}
-
 test "a web address suits a feed's URL just when it suits a link" (host: Choices, folder: Choices) {
-  address = "https://{spelled(host)}x/{spelled(folder)}/feed.xml"
-  expect is_accepted(served_at(address)) == is_accepted(Feed { ..news(), link: address })
+  address = "https://{spelled(host, pieces)}x/{spelled(folder, pieces)}/feed.xml"
+  as_url = verdict(() => publish(served_at(address), [], none, minute(10)))
+  as_link = verdict(() => publish(Feed { ..news(), link: address }, [], none, minute(10)))
+  expect (as_url == "accepted") == (as_link == "accepted")
 }
 
 test "a feed whose file name is long can still save its sealed pages" {

@@ -1,9 +1,10 @@
 // Follows every field of an entry and of a feed from `publish` to the XML, and back.
 
 import stablefeed { Entry, Feed, publish, rebuild }
-import ./support/atom_parser { Seen, read_page }
 import ./sample { minute, news, post }
 import ./served { current_of, sealed_of }
+import ./support/atom_parser { Seen, read_page }
+import ./support/spelling { spelled }
 
 const awkward: List<Text> = [
   "<",
@@ -30,13 +31,10 @@ const awkward_in_uri: List<Text> = ["&", "&amp;", "&lt;", "'", "%3C", "é"]
 type Pieces = List<u8> where it.size <= 4
 
 // Each text begins with its field's name, so that two fields can't be swapped unnoticed.
-fn text(field: Str, pieces: [u8]) -> Text {
-  field + pieces.map(piece => awkward[piece % awkward.size]).join("")
-}
+fn text(field: Str, pieces: [u8]) -> Text { field + spelled(pieces, awkward) }
 
 fn uri(field: Str, pieces: [u8]) -> Text {
-  ending = pieces.map(piece => awkward_in_uri[piece % awkward_in_uri.size]).join("")
-  "https://example.com/{field}{ending}"
+  "https://example.com/{field}{spelled(pieces, awkward_in_uri)}"
 }
 
 data Draft {

@@ -1,8 +1,8 @@
 // Tests of how long a change is held on the current page.
 
 import stablefeed { Entry, Feed, Publication, publish }
-import ./support/atom_parser { read_page }
 import ./sample { january, layout, news, numbers_on, post }
+import ./support/atom_parser { read_page }
 
 // These are published a minute apart, from a minute past midnight.
 fn batch(first: Int, last: Int, day: Int) -> List<Entry> {

@@ -1,10 +1,10 @@
 // Tests of which ids and links are accepted, and that they come back as they were spelled.
 
 import stablefeed { Entry, Feed, publish, rebuild }
-import ./support/iri_grammar { HostForm, Iri, Ipv6 }
-import ./support/atom_parser { read_page }
 import ./sample { january, layout, news }
 import ./served { current_of, sealed_of, site, story }
+import ./support/atom_parser { read_page }
+import ./support/iri_grammar { HostForm, Iri, Ipv6 }
 
 // Uses the address as every id and link, and follows it onto the page and back.
 fn check_accepted(address: Str) {

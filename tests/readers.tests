@@ -1,9 +1,9 @@
 // Checks the rules from the outside, as a site is edited at random and readers come and go.
 
 import stablefeed { Entry, Feed, HoldSeconds, publish, rebuild }
+import ./sample { minute, post, without_hold }
 import ./support/atom_parser { Page, Seen, read_page }
 import ./support/feed_reader { Reader }
-import ./sample { minute, post, without_hold }
 
 // There are few of each, so that steps often undo one another.
 type Number = Int where 0 <= it <= 6

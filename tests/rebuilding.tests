@@ -1,14 +1,10 @@
 // Tests of getting a record and its entries back from the pages that a site serves.
 
 import stablefeed { Entry, Feed, publish, rebuild }
-import ./support/atom_parser { read_page }
 import ./sample { january, layout, posts }
 import ./served { current_of, entries_b, forged, run_a, run_b, sealed_of, site, story }
-
-fn verdict(current: Str, sealed: Map<Text, Text>) -> Text {
-  _ = rebuild(current, sealed) catch problem { return "{problem}" }
-  "accepted"
-}
+import ./support/atom_parser { read_page }
+import ./support/verdict { verdict }
 
 test "a run's pages give its record and entries, in any order" {
   run = run_b()
@@ -89,7 +85,7 @@ test "a missing page is named" {
   var sealed = sealed_of(run)
   _ = sealed.swap_remove(name)
   expect rebuild(current_of(run), sealed) fails :missing(_)
-  expect verdict(current_of(run), sealed) == "the sealed page {name} is missing"
+  expect verdict(() => rebuild(current_of(run), sealed)) == "the sealed page {name} is missing"
 }
 
 test "a damaged page is named, and its link isn't believed" {
@@ -103,7 +99,8 @@ test "a damaged page is named, and its link isn't believed" {
 
   var sealed = sealed_of(run)
   sealed[second.name] = xml
-  expect verdict(current.xml, sealed) == "the sealed page {second.name} is damaged: {reason}"
+  expect verdict(() => rebuild(current.xml, sealed))
+    == "the sealed page {second.name} is damaged: {reason}"
 }
 
 test "a damaged current page is refused" {
@@ -131,14 +128,16 @@ test "a current page that's edited into another valid one is taken at its word" 
 test "another feed's page is named" {
   other = publish(Feed { ..site(), id: "urn:status" }, posts(4), none, january(6))
   name = other.documents[0].name
-  expect verdict(current_of(run_a()).replace(run_a().documents[0].name, name), sealed_of(other))
-    == "the sealed page {name} is damaged: it belongs to another feed, urn:status"
+  expect verdict(
+    () => rebuild(current_of(run_a()).replace(run_a().documents[0].name, name), sealed_of(other))
+  ) == "the sealed page {name} is damaged: it belongs to another feed, urn:status"
 }
 
 test "a current page can't have the name of a page that it leads to" {
   run = run_b()
   xml = current_of(run).replace("feed.xml", run.documents[each(0..3)].name)
-  expect verdict(xml, sealed_of(run)) == "the current page is damaged: it has a sealed page's name"
+  expect verdict(() => rebuild(xml, sealed_of(run)))
+    == "the current page is damaged: it has a sealed page's name"
 }
 
 test "an item can't be dated before a sealed one, or tie with its own notice" {
@@ -148,13 +147,13 @@ test "an item can't be dated before a sealed one, or tie with its own notice" {
     (current.replace("urn:post:6", "urn:post:2"), "urn:post:2"),
   )
 
-  expect verdict(xml, sealed_of(run_b()))
+  expect verdict(() => rebuild(xml, sealed_of(run_b())))
     == "the current page is damaged: {id} doesn't follow the older pages' items"
 }
 
 test "a current page can't be dated before a sealed page, even with no items of its own" {
   start = current_of(run_b()).cut_text("  <entry>").0
-  expect verdict(start.replace("01-10T", "01-09T") + "</feed>\n", sealed_of(run_b()))
+  expect verdict(() => rebuild(start.replace("01-10T", "01-09T") + "</feed>\n", sealed_of(run_b())))
     == "the current page is damaged: it's dated before a page that it leads to"
 }
 
@@ -162,6 +161,6 @@ test "a sealed page can't be dated before the one that it follows" {
   [first, second, _, current] = run_b().documents else panic("there are four documents")
   page = forged(second, "feed-archive-2", "01-03T", "01-01T")
   sealed = Map.of([first, page], document => (document.name, document.xml))
-  expect verdict(current.xml.replace(run_b().documents[2].name, page.name), sealed)
+  expect verdict(() => rebuild(current.xml.replace(run_b().documents[2].name, page.name), sealed))
     == "the sealed page {page.name} is damaged: urn:post:3 doesn't follow the older pages' items"
 }

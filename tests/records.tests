@@ -1,10 +1,10 @@
 // Tests of a record that a site has kept, whole and damaged.
 
 import stablefeed { Entry, Feed, Publication, publish, rebuild }
-import ./support/feed_reader { Reader }
 import ./restarting { start_again }
 import ./sample { minute, news, post, without_hold }
 import ./served { current_of, sealed_of }
+import ./support/feed_reader { Reader }
 
 // The first version of this package wrote this record, so don't write it afresh. It has three runs:
 // at minute 10 posts 1 to 4, under another title and URL; at minute 20 post 5, and the removal of

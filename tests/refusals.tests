@@ -1,27 +1,25 @@
 import stablefeed { Entry, Feed, publish }
 import ./sample { minute, news, post }
-
-fn refusal(feed: Feed, entries: [Entry], previous: Str? = none, now: Moment = minute(20)) -> Text {
-  _ = publish(feed, entries, previous, now) catch problem { return "{problem}" }
-  "accepted"
-}
+import ./support/verdict { verdict }
 
 fn saved() -> Text { publish(news(), [post(1)], none, minute(10)).record }
 
 test "a refusal says which input is wrong" {
-  expect refusal(Feed { ..news(), author: "" }, []) == "the feed's author can't be empty"
-  expect refusal(news(), [Entry { ..post(1), id: "12" }])
+  expect verdict(() => publish(Feed { ..news(), author: "" }, [], none, minute(20)))
+    == "the feed's author can't be empty"
+  expect verdict(() => publish(news(), [Entry { ..post(1), id: "12" }], none, minute(20)))
     == "entry 12: its id must be an absolute URI"
-  expect refusal(news(), [post(1), post(2, "\u{1b}")])
+  expect verdict(() => publish(news(), [post(1), post(2, "\u{1b}")], none, minute(20)))
     == "entry urn:post:2: its title has a control character or another that XML forbids"
 }
 
 test "two entries can't share an id" {
-  expect refusal(news(), [post(1), post(2), post(1)]) == "two entries have the id urn:post:1"
+  expect verdict(() => publish(news(), [post(1), post(2), post(1)], none, minute(20)))
+    == "two entries have the id urn:post:1"
 }
 
 test "another feed's record is refused" {
-  expect refusal(Feed { ..news(), id: "urn:status" }, [], saved())
+  expect verdict(() => publish(Feed { ..news(), id: "urn:status" }, [], saved(), minute(20)))
     == "the record belongs to another feed, urn:news"
 }
 

@@ -1,9 +1,9 @@
 // Tests of the two runs by which README.md starts a new record.
 
 import stablefeed { Document, Entry, Feed, HoldSeconds, PageSize, Publication, publish }
-import ./support/atom_parser { read_page }
 import ./sample { january, layout, news, numbers_on, post, without_hold }
 import ./served { story }
+import ./support/atom_parser { read_page }
 
 // Returns the second run, which is the one that's saved.
 pub fn start_again(feed: Feed, stand_ins: [Entry], entries: [Entry], now: Moment) -> Publication {

@@ -1,8 +1,8 @@
 // A small site's first two days, as its owner would check them.
 
 import stablefeed { Document, Entry, Feed, Problem, Publication, publish }
-import ./support/atom_parser { Seen, read_page }
 import ./sample { january }
+import ./support/atom_parser { Seen, read_page }
 
 const prefix = "tag:example.com,2027:news/"
 
@@ -53,12 +53,12 @@ test "a correction and a removal go on the current page, and the sealed page sta
   expect items[story(5).id].updated == january(5)
 }
 
-fn problem_with(entries: [Entry]) -> Problem? {
-  _ = publish(harbor_news(), entries, none, january(6)) catch problem { return problem }
-  none
-}
-
 test "a site can catch a problem, keep it and print it" {
-  problem = problem_with([story(1), story(1, "Another")]) else panic("it should be refused")
-  expect "{problem}" == "two entries have the id tag:example.com,2027:news/1"
+  var problems = List<Problem>()
+  _ = publish(harbor_news(), [story(1), story(1, "Another")], none, january(6)) catch problem {
+    problems.push(problem)
+  }
+
+  expect problems.map(problem => "{problem}")
+    == ["two entries have the id tag:example.com,2027:news/1"]
 }

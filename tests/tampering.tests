@@ -1,9 +1,9 @@
 // Damages served pages in every place, and checks what has to hold of any that are accepted.
 
 import stablefeed { Entry, Feed, Publication, next_to_fetch, publish, rebuild }
-import ./support/atom_parser { read_page }
 import ./sample { january, layout }
 import ./served { current_of, sealed_of, site, story }
+import ./support/atom_parser { read_page }
 
 fn full(number: Int) -> Entry {
   Entry {

@@ -1,20 +1,17 @@
 // Tests of the white space that's taken off an entry's title, authors and categories.
 
 import stablefeed { Entry, Feed, Publication, publish }
-import ./support/atom_parser { Seen, read_page }
 import ./sample { january, layout }
 import ./served { current_of, sealed_of, site, story }
+import ./support/atom_parser { Seen, read_page }
+import ./support/spelling { spelled }
+import ./support/verdict { verdict }
 
 fn titled(title: Str, number: Int = 1) -> Entry { Entry { ..story(number), title } }
 
 fn first_run(entry: Entry) -> Publication { publish(site(), [entry], none, january(6)) }
 
 fn seen_in(run: Publication) -> Seen { read_page(current_of(run)).items["urn:post:1"] }
-
-fn refusal(entry: Entry) -> Text {
-  _ = first_run(entry) catch problem { return "{problem}" }
-  "accepted"
-}
 
 // The titles of a page's entries, from the top.
 fn titles_on(xml: Str) -> List<Text> {
@@ -58,9 +55,9 @@ test "a title that's only white space becomes empty" {
 
 test "an author or a category that's only white space is refused, as an empty one is" {
   name = each("", " ", "\t\n", "\r")
-  expect refusal(Entry { ..story(1), authors: [name] })
+  expect verdict(() => first_run(Entry { ..story(1), authors: [name] }))
     == "entry urn:post:1: its author can't be empty"
-  expect refusal(Entry { ..story(1), categories: [name] })
+  expect verdict(() => first_run(Entry { ..story(1), categories: [name] }))
     == "entry urn:post:1: its category can't be empty"
 }
 
@@ -80,7 +77,7 @@ test "a character that XML forbids is refused, even at an end" {
     (Entry { ..story(1), categories: [text] }, "category"),
   )
 
-  expect refusal(entry)
+  expect verdict(() => first_run(entry))
     == "entry urn:post:1: its {field} has a control character or another that XML forbids"
 }
 
@@ -94,9 +91,9 @@ test "summaries, bodies and the feed's own fields aren't trimmed" {
 }
 
 test "an id or a link with white space is refused" {
-  expect refusal(Entry { ..story(1), id: "urn:1 " })
+  expect verdict(() => first_run(Entry { ..story(1), id: "urn:1 " }))
     == "entry urn:1 : its id must be an absolute URI"
-  expect refusal(Entry { ..story(1), link: "https://example.com/1 " })
+  expect verdict(() => first_run(Entry { ..story(1), link: "https://example.com/1 " }))
     == "entry urn:post:1: its link must be an absolute URI"
 }
 
@@ -119,11 +116,11 @@ data Padded { before: Picks, word: u8, after: Picks }
 const spaces: List<Text> = [" ", "\t", "\n", "\r"]
 const words: List<Text> = ["a", "b", "a b", "a\t\r\nb", "\u{a0}", "a\u{3000}", "\u{85} a"]
 
-fn padding(picks: [u8]) -> Text { picks.map(pick => spaces[pick % spaces.size]).join("") }
+fn bare(text: Padded) -> Text { spelled([text.word], words) }
 
-fn bare(text: Padded) -> Text { words[text.word % words.size] }
-
-fn whole(text: Padded) -> Text { padding(text.before) + bare(text) + padding(text.after) }
+fn whole(text: Padded) -> Text {
+  spelled(text.before, spaces) + bare(text) + spelled(text.after, spaces)
+}
 
 data Draft { title: Padded, authors: List<Padded>, categories: List<Padded> }
 

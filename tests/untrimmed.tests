@@ -1,9 +1,9 @@
 // Tests of a feed that was published before titles, authors and categories were trimmed.
 
 import stablefeed { Entry, Publication, next_to_fetch, publish, rebuild }
-import ./support/atom_parser { read_page }
 import ./sample { january, layout }
 import ./served { current_of, sealed_of, site, story }
+import ./support/atom_parser { read_page }
 
 // The last version that didn't trim wrote this record and current page, so don't write them afresh.
 // They're from a first run on the 6th, and the pages have "2 1 | 5 4 3".

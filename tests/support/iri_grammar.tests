@@ -1,5 +1,7 @@
 // Spells IRIs by RFC 3987's grammar. Each value of these types is one way through its rules.
 
+import ./spelling { spelled }
+
 type Picks = List<u8> where it.size <= 4
 
 pub data Iri { scheme: Scheme, hierarchy: Hierarchy, query: Picks?, fragment: Picks? }
@@ -58,10 +60,6 @@ const name_pieces: List<Text> = ascii_pieces + [
 ]
 
 const path_pieces: List<Text> = name_pieces + [":", "@"]
-
-fn spelled(picks: [u8], pieces: [Text]) -> Text {
-  picks.map(pick => pieces[Int(pick) % pieces.size]).join("")
-}
 
 fn path_of(segments: [Picks]) -> Text {
   segments.map(segment => "/" + spelled(segment, path_pieces)).join("")
