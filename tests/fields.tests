@@ -1,9 +1,9 @@
 // Follows every field of an entry and of a feed from `publish` to the XML, and back.
 
 import stablefeed { Entry, Feed, publish, rebuild }
-import ./sample { minute, news, post }
-import ./served { current_of, sealed_of }
 import ./support/atom_parser { Seen, read_page }
+import ./support/documents { current_of, sealed_of }
+import ./support/site { minute, news, post }
 import ./support/spelling { spelled }
 
 const awkward: List<Text> = [
@@ -181,7 +181,7 @@ test "any text is either refused or reads back, apart from trimming and line end
     expect publish(news(), entries, none, minute(10)) fails :invalid_entry(_, _)
   } else {
     page = read_page(publish(news(), entries, none, minute(10)).documents[0].xml)
-    expect page.items["urn:post:1"].entry?.title
+    expect page.items["urn:1"].entry?.title
       == without_ends(title).replace("\r\n", "\n").replace("\r", "\n")
   }
 }

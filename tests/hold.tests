@@ -1,17 +1,16 @@
 // Tests of how long a change is held on the current page.
 
 import stablefeed { Entry, Feed, Publication, publish }
-import ./sample { january, layout, news, numbers_on, post }
 import ./support/atom_parser { read_page }
+import ./support/documents { layout, numbers_on }
+import ./support/site { january, news, post, posts, with_hold, without_hold }
 
 // These are published a minute apart, from a minute past midnight.
 fn batch(first: Int, last: Int, day: Int) -> List<Entry> {
   List.filled_by(last - first + 1, i => dated(first + i, january(day) + 1m * (i + 1)))
 }
 
-fn dated(number: Int, published: Moment, title: Str = "Post") -> Entry {
-  Entry { ..post(number, title), published }
-}
+fn dated(number: Int, published: Moment) -> Entry { Entry { ..post(number), published } }
 
 fn down(high: Int, low: Int) -> Text { List.filled_by(high - low + 1, i => "{high - i}").join(" ") }
 
@@ -38,19 +37,13 @@ test "retagging old posts doesn't push a new one off the current page" {
   expect sealed_pages(third) == 12 and numbers_on(third.documents[12]) == "{down(60, 1)} 301"
 }
 
-fn small() -> Feed { Feed { ..news(), page_size: 2 } }
+fn retitled() -> List<Entry> { List.filled_by(4, i => post(i + 1, "Retitled")) }
 
-fn daily(count: Size, title: Str) -> List<Entry> {
-  List.filled_by(count, i => dated(i + 1, january(i + 1), title))
-}
-
-fn retitled() -> List<Entry> { daily(4, "Retitled") }
-
-fn short_page() -> Publication { publish(small(), daily(5, "Post"), none, january(6)) }
+fn short_page() -> Publication { publish(with_hold(2), posts(5), none, january(6)) }
 
 // All five items on its current page are dated at midnight on the 10th.
 fn long_page() -> Publication {
-  publish(small(), retitled(), short_page().record, january(10))
+  publish(with_hold(2), retitled(), short_page().record, january(10))
 }
 
 test "the current page grows while its oldest items are fresh" {
@@ -59,25 +52,25 @@ test "the current page grows while its oldest items are fresh" {
 }
 
 test "a long page stays through a later run that changes nothing" {
-  expect publish(small(), retitled(), long_page().record, january(20))
+  expect publish(with_hold(2), retitled(), long_page().record, january(20))
     == Publication { ..long_page(), changed: [], removed: [] }
 }
 
 test "a change is fresh until exactly the end of its hold" {
   entries = retitled() + [dated(6, january(10) + 12h)]
-  expect layout(publish(small(), entries, long_page().record, january(11) - 1s))
+  expect layout(publish(with_hold(2), entries, long_page().record, january(11) - 1s))
     == "2 1 | -5 6 4 3 2 1"
-  expect layout(publish(small(), entries, long_page().record, january(11)))
+  expect layout(publish(with_hold(2), entries, long_page().record, january(11)))
     == "2 1 | -5 1 | 3 2 | 6 4"
 }
 
 test "a hold of 0 shortens a long page at once, and raising it again unseals nothing" {
-  feed = Feed { ..small(), hold_seconds: 0 }
+  feed = without_hold(2)
   run = publish(feed, retitled(), long_page().record, january(10) + 1m)
   expect layout(run) == "2 1 | -5 1 | 4 3 2"
   expect run.changed.is_empty() and run.removed.is_empty()
   expect read_page(run.documents[2].xml).updated == january(10)
-  expect publish(small(), retitled(), run.record, january(10) + 2m) == run
+  expect publish(with_hold(2), retitled(), run.record, january(10) + 2m) == run
 }
 
 test "at the ceiling the oldest items are sealed, however long the hold" {
@@ -88,12 +81,17 @@ test "at the ceiling the oldest items are sealed, however long the hold" {
 }
 
 test "a new description moves the feed's time, and so can end a hold" {
-  run = publish(Feed { ..small(), title: "Latest" }, retitled(), long_page().record, january(11))
+  run = publish(
+    Feed { ..with_hold(2), title: "Latest" },
+    retitled(),
+    long_page().record,
+    january(11),
+  )
   expect layout(run) == "2 1 | -5 1 | 4 3 2"
 }
 
 test "a clock that leaps ahead ends every hold, and later changes stay fresh up to the ceiling" {
-  feed = Feed { ..news(), page_size: 1 }
+  feed = with_hold(1)
   var run = publish(feed, batch(1, 2, 1), none, january(1) + 1h)
   expect layout(run) == "2 1"
 

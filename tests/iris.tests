@@ -1,15 +1,15 @@
 // Tests of which ids and links are accepted, and that they come back as they were spelled.
 
 import stablefeed { Entry, Feed, publish, rebuild }
-import ./sample { january, layout, news }
-import ./served { current_of, sealed_of, site, story }
 import ./support/atom_parser { read_page }
-import ./support/iri_grammar { HostForm, Iri, Ipv6 }
+import ./support/documents { current_of, layout, sealed_of }
+import ./support/iri_grammar { HostForm, Ipv6, Iri }
+import ./support/site { january, news, post, posts, without_hold }
 
 // Uses the address as every id and link, and follows it onto the page and back.
 fn check_accepted(address: Str) {
   feed = Feed { ..news(), id: address, link: address }
-  entry = Entry { ..story(1), id: address, link: address }
+  entry = Entry { ..post(1), id: address, link: address }
   run = publish(feed, [entry], none, january(6))
   page = read_page(current_of(run))
   expect page.feed == feed and page.items[address].entry == entry
@@ -22,7 +22,7 @@ fn check_accepted(address: Str) {
 }
 
 fn check_refused(address: Str) {
-  for entry in [Entry { ..story(1), id: address }, Entry { ..story(1), link: address }] {
+  for entry in [Entry { ..post(1), id: address }, Entry { ..post(1), link: address }] {
     expect publish(news(), [entry], none, january(6)) fails :invalid_entry(_, _)
   }
 
@@ -33,8 +33,8 @@ fn check_refused(address: Str) {
 
 // The folder ends in a slash.
 fn check_served_from(folder: Str) {
-  feed = Feed { ..site(), url: "{folder}feed.xml" }
-  run = publish(feed, List.filled_by(5, i => story(i + 1)), none, january(6))
+  feed = Feed { ..without_hold(2), url: "{folder}feed.xml" }
+  run = publish(feed, posts(5), none, january(6))
   expect layout(run) == "2 1 | 5 4 3"
 
   links = read_page(current_of(run)).links

@@ -1,9 +1,9 @@
 // Checks the rules from the outside, as a site is edited at random and readers come and go.
 
 import stablefeed { Entry, Feed, HoldSeconds, publish, rebuild }
-import ./sample { minute, post, without_hold }
 import ./support/atom_parser { Page, Seen, read_page }
 import ./support/feed_reader { Reader }
+import ./support/site { minute, without_hold }
 
 // There are few of each, so that steps often undo one another.
 type Number = Int where 0 <= it <= 6
@@ -54,7 +54,13 @@ data World {
 
 // Each version differs from the original in one field.
 fn draft(number: Number, version: Version = :original) -> Entry {
-  var entry = Entry { ..post(number), id: "urn:q&a:{number}", body: :text("<p>") }
+  var entry = Entry {
+    id: "urn:q&a:{number}",
+    title: "Post",
+    published: minute(number),
+    body: :text("<p>"),
+  }
+
   match version {
     :original => {}
     :title => entry.title = "Q&A"

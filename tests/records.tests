@@ -2,37 +2,15 @@
 
 import stablefeed { Entry, Feed, Publication, publish, rebuild }
 import ./restarting { start_again }
-import ./sample { minute, news, post, without_hold }
-import ./served { current_of, sealed_of }
+import ./support/documents { current_of, sealed_of }
 import ./support/feed_reader { Reader }
+import ./support/first_version { kept, kept_entries, kept_feed, kept_post, repeat_run }
+import ./support/site { january, minute, news, post, without_hold }
 
-// The first version of this package wrote this record, so don't write it afresh. It has three runs:
-// at minute 10 posts 1 to 4, under another title and URL; at minute 20 post 5, and the removal of
-// post 2; and at minute 30 post 6, and a correction to post 1.
-const kept_bytes: [u8] = embed "golden/record.json"
-const kept: Text = kept_bytes.utf8_lossy()
-
-// The entries of the last of those runs.
-fn kept_entries() -> List<Entry> {
-  full = Entry {
-    ..post(3),
-    link: "https://example.com/3?a&b",
-    summary: "Zürich",
-    body: :html(`<p>"Hi"</p>`),
-    authors: ["Bo"],
-    categories: ["a", "b"],
-  }
-
-  [post(1, "Corrected"), full, post(4), post(5), post(6)]
-}
-
-fn repeat_run(record: Str) -> Publication {
-  publish(without_hold(2), kept_entries(), record, minute(40))
-}
-
-fn after_reading(take reader: Reader, run: Publication) -> Reader {
-  web = Map.of(run.documents, page => ("https://example.com/news/{page.name}", page.xml))
-  reader.catch_up(web, news().url)
+fn after_reading(take reader: Reader, feed: Feed, run: Publication) -> Reader {
+  folder = feed.url.cut_last('/').0
+  web = Map.of(run.documents, page => ("{folder}/{page.name}", page.xml))
+  reader.catch_up(web, feed.url)
   reader
 }
 
@@ -53,12 +31,12 @@ test "a record that an earlier version saved is rebuilt from its pages" {
 }
 
 test "a hold changes nothing that an earlier version saved" {
-  feed = Feed { ..news(), page_size: 2 }
+  feed = Feed { ..kept_feed(), hold_seconds: news().hold_seconds }
   expect publish(feed, kept_entries(), kept, minute(40)) == repeat_run(kept)
 }
 
 test "with a hold of 0, runs return the bytes that an earlier version did" {
-  feed = without_hold(2)
+  feed = kept_feed()
   earlier = Feed {
     ..feed,
     title: "Q&A",
@@ -68,8 +46,8 @@ test "with a hold of 0, runs return the bytes that an earlier version did" {
   }
 
   full = kept_entries()[1]
-  first = publish(earlier, [post(1), post(2), full, post(4)], none, minute(10))
-  second = publish(feed, [post(1), full, post(4), post(5)], first.record, minute(20))
+  first = publish(earlier, [kept_post(1), kept_post(2), full, kept_post(4)], none, minute(10))
+  second = publish(feed, [kept_post(1), full, kept_post(4), kept_post(5)], first.record, minute(20))
   expect publish(feed, kept_entries(), second.record, minute(30)).record == kept
 }
 
@@ -77,8 +55,8 @@ test "a record is still read if an id isn't strictly a URI" {
   // Earlier versions accepted these, so a stricter Iri would take their records for damaged ones.
   id = "urn:post:6" + each("|", "^", "\{}", "[1]", "?a=%", "#a#b", "\u{85}", "\u{fffd}")
   record = kept.replace(`"urn:post:6"`, "\"{id}\"")
-  entries = kept_entries()[..4] + [Entry { ..post(6), id }]
-  expect publish(without_hold(2), entries, record, minute(40)).record == record
+  entries = kept_entries()[..4] + [Entry { ..kept_post(6), id }]
+  expect publish(kept_feed(), entries, record, minute(40)).record == record
 }
 
 test "a record is refused if readers would prefer an old version to its correction" {
@@ -97,11 +75,11 @@ test "a record is refused if readers would prefer an entry to its removal" {
 }
 
 test "a record is refused if a correction is dated before a version that it replaced" {
-  // The record has dropped the version of minute 2, but a subscriber still has it.
-  first = publish(news(), [post(1), post(2)], none, minute(10)).record
-  second = publish(news(), [post(1), post(2, "Corrected")], first, minute(11)).record
-  record = second.replace(`"at":660`, `"at":6`)
-  expect publish(news(), [], record, minute(20)) fails :damaged_record(_)
+  // The record has dropped the version of the 2nd, but a subscriber still has it.
+  first = publish(news(), [post(1), post(2)], none, january(10)).record
+  second = publish(news(), [post(1), post(2, "Corrected")], first, january(11)).record
+  record = second.replace(`"at":` + "{january(11).seconds()}", `"at":6`)
+  expect publish(news(), [], record, january(20)) fails :damaged_record(_)
 }
 
 test "a record is refused if a page would be dated before one of its entries" {
@@ -137,8 +115,8 @@ test "text that imitates an archive page's label doesn't spoil a record" {
   page = repeat_run(kept).documents[0].xml
   feed = Feed { ..without_hold(1), title: page }
   entries = [post(1, page), post(2, page)]
-  first = publish(feed, entries, none, minute(10))
-  expect publish(feed, entries, first.record, minute(20)).documents == first.documents
+  first = publish(feed, entries, none, january(10))
+  expect publish(feed, entries, first.record, january(20)).documents == first.documents
 }
 
 test "a record is refused if a change would be on no page" {
@@ -147,14 +125,14 @@ test "a record is refused if a change would be on no page" {
 
   // These have the same time as the one that's sealed, or else the same id.
   feed = without_hold(1)
-  first = publish(feed, [post(1), post(2)], none, minute(0)).record
-  second = publish(news(), [post(1, "Corrected"), post(2)], first, minute(20)).record
+  first = publish(feed, [post(1), post(2)], none, january(1)).record
+  second = publish(news(), [post(1, "Corrected"), post(2)], first, january(20)).record
   record = each(first.replace(`"end":1`, `"end":2`), second.replace(`"end":1`, `"end":3`))
-  expect publish(news(), [], record, minute(30)) fails :damaged_record(_)
+  expect publish(news(), [], record, january(30)) fails :damaged_record(_)
 }
 
 test "a record is refused if a sealed page comes from another record" {
-  other = publish(without_hold(2), List.filled_by(6, i => post(i + 1)), none, minute(10))
+  other = publish(kept_feed(), List.filled_by(6, i => kept_post(i + 1)), none, minute(10))
   opening = `{"name":`
   var parts = kept.split_text(opening).list()
   parts[1] = other.record.split_text(opening).list()[1]
@@ -164,7 +142,7 @@ test "a record is refused if a sealed page comes from another record" {
 }
 
 test "if damage to the rest of a record is accepted, readers still get the right entries" {
-  subscriber = after_reading(Reader {}, repeat_run(kept))
+  subscriber = after_reading(Reader {}, kept_feed(), repeat_run(kept))
   end = kept.bytes.find_bytes(`"pages":`) else panic("the record has pages")
   replacement = each("", "1", "7")
   for at in 0..end {
@@ -174,21 +152,21 @@ test "if damage to the rest of a record is accepted, readers still get the right
       continue
     }
 
-    expect after_reading(Reader {}, run).surviving() == subscriber.surviving()
-    expect after_reading(subscriber, run).surviving() == subscriber.surviving()
+    expect after_reading(Reader {}, kept_feed(), run).surviving() == subscriber.surviving()
+    expect after_reading(subscriber, kept_feed(), run).surviving() == subscriber.surviving()
   }
 }
 
 test "a new record that's started as README.md says brings subscribers up to date" {
   feed = Feed { ..news(), page_size: each(1, 25), hold_seconds: each(0, 86_400) }
-  lost = publish(feed, [post(1), post(2, "Secret"), post(3, "Secret"), post(4)], none, minute(10))
-  subscriber = after_reading(Reader {}, lost)
+  lost = publish(feed, [post(1), post(2, "Secret"), post(3, "Secret"), post(4)], none, january(10))
+  subscriber = after_reading(Reader {}, feed, lost)
 
   entries = [post(1, "Corrected"), post(4)]
-  run = start_again(feed, [post(2, ""), post(3, "")], entries, minute(20))
+  run = start_again(feed, [post(2, ""), post(3, "")], entries, january(20))
 
   // An entry with neither a link nor a body is published with empty content.
-  expect after_reading(subscriber, run).surviving()
+  expect after_reading(subscriber, feed, run).surviving()
     == Map.of(entries, entry => (entry.id, Entry { ..entry, body: :text("") }))
   expect not run.record.contains("Secret")
 }

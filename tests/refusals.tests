@@ -1,44 +1,47 @@
 import stablefeed { Entry, Feed, publish }
-import ./sample { minute, news, post }
+import ./support/site { january, news, post }
 import ./support/verdict { verdict }
 
-fn saved() -> Text { publish(news(), [post(1)], none, minute(10)).record }
+fn saved() -> Text { publish(news(), [post(1)], none, january(10)).record }
 
 test "a refusal says which input is wrong" {
-  expect verdict(() => publish(Feed { ..news(), author: "" }, [], none, minute(20)))
+  expect verdict(() => publish(Feed { ..news(), author: "" }, [], none, january(20)))
     == "the feed's author can't be empty"
-  expect verdict(() => publish(news(), [Entry { ..post(1), id: "12" }], none, minute(20)))
+  expect verdict(() => publish(news(), [Entry { ..post(1), id: "12" }], none, january(20)))
     == "entry 12: its id must be an absolute URI"
-  expect verdict(() => publish(news(), [post(1), post(2, "\u{1b}")], none, minute(20)))
-    == "entry urn:post:2: its title has a control character or another that XML forbids"
+  expect verdict(() => publish(news(), [post(1), post(2, "\u{1b}")], none, january(20)))
+    == "entry urn:2: its title has a control character or another that XML forbids"
 }
 
 test "two entries can't share an id" {
-  expect verdict(() => publish(news(), [post(1), post(2), post(1)], none, minute(20)))
-    == "two entries have the id urn:post:1"
+  expect verdict(() => publish(news(), [post(1), post(2), post(1)], none, january(20)))
+    == "two entries have the id urn:1"
 }
 
 test "another feed's record is refused" {
-  expect verdict(() => publish(Feed { ..news(), id: "urn:status" }, [], saved(), minute(20)))
+  expect verdict(() => publish(Feed { ..news(), id: "urn:status" }, [], saved(), january(20)))
     == "the record belongs to another feed, urn:news"
 }
 
 test "a record that's cut short is refused, and doesn't start the feed again" {
   record = saved()
   for size in 0..record.size {
-    expect publish(news(), [], record[..size], minute(20)) fails :damaged_record(_)
+    expect publish(news(), [], record[..size], january(20)) fails :damaged_record(_)
   }
 }
 
 test "a record that no run could have returned is refused" {
   record = each(
     "\{}",
-    saved().replace(`"updated":600`, `"updated":59`),
-    saved().replace(`"title":"Post"`, `"title":"\u0000"`),
+    saved().replace(
+      `"updated":` + "{january(10).seconds()}",
+      `"updated":` + "{january(1).seconds() - 1}",
+    ),
+    saved().replace(`"title":"Post 1"`, `"title":"\u0000"`),
     saved().replace(`"feed.xml"`, `"../feed.xml"`),
   )
 
-  expect publish(news(), [], record, minute(20)) fails :damaged_record(_)
+  expect publish(news(), [], record, january(20)) fails :damaged_record(_)
 }
 
 test "a time that Atom can't write is refused" {

@@ -1,9 +1,9 @@
 // Tests of the two runs by which README.md starts a new record.
 
 import stablefeed { Document, Entry, Feed, HoldSeconds, PageSize, Publication, publish }
-import ./sample { january, layout, news, numbers_on, post, without_hold }
-import ./served { story }
 import ./support/atom_parser { read_page }
+import ./support/documents { layout, numbers_on }
+import ./support/site { january, news, post, posts, without_hold }
 
 // Returns the second run, which is the one that's saved.
 pub fn start_again(feed: Feed, stand_ins: [Entry], entries: [Entry], now: Moment) -> Publication {
@@ -13,10 +13,8 @@ pub fn start_again(feed: Feed, stand_ins: [Entry], entries: [Entry], now: Moment
 
 fn stand_in(index: Int, published: Moment) -> Entry { Entry { ..post(101 + index, ""), published } }
 
-fn stories(count: Size) -> List<Entry> { List.filled_by(count, i => story(i + 1)) }
-
 fn after_removing(count: Size, feed: Feed, day: Int) -> Publication {
-  start_again(feed, List.filled_by(count, i => stand_in(i, january(day))), stories(5), january(8))
+  start_again(feed, List.filled_by(count, i => stand_in(i, january(day))), posts(5), january(8))
 }
 
 // How many notices and entries a page has.
@@ -51,7 +49,7 @@ fn check_pages(site: Site) {
   Site { page_size, hold_seconds, dates, entry_count } = site
   now = january(8)
   stand_ins = List.filled_by(dates.size, i => stand_in(i, now + Duration.from_seconds(dates[i])))
-  entries = stories(entry_count)
+  entries = posts(entry_count)
   run = start_again(Feed { ..news(), page_size, hold_seconds }, stand_ins, entries, now)
 
   var noticed = List<Text>(), shown = List<Text>()

@@ -2,8 +2,8 @@
 // ceiling.
 
 import stablefeed { Feed, publish, rebuild }
-import ./sample { layout, news, post }
-import ./served { current_of, sealed_of }
+import ./support/documents { current_of, layout, sealed_of }
+import ./support/site { news, post }
 
 type Number = Int where 0 <= it <= 30
 type Seconds = Int where 0 <= it <= 6

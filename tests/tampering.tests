@@ -1,13 +1,13 @@
 // Damages served pages in every place, and checks what has to hold of any that are accepted.
 
 import stablefeed { Entry, Feed, Publication, next_to_fetch, publish, rebuild }
-import ./sample { january, layout }
-import ./served { current_of, sealed_of, site, story }
 import ./support/atom_parser { read_page }
+import ./support/documents { current_of, layout, sealed_of }
+import ./support/site { january, post, without_hold }
 
 fn full(number: Int) -> Entry {
   Entry {
-    ..story(number, "Q&A"),
+    ..post(number, "Q&A"),
     link: "https://example.com/{number}",
     summary: "1 < 2",
     body: :html("<p>"),
@@ -18,9 +18,9 @@ fn full(number: Int) -> Entry {
 
 // The current page and the newest sealed one have every part that a page can have.
 fn last_run() -> Publication {
-  feed = Feed { ..site(), subtitle: "Daily", link: "https://example.com/" }
-  first = publish(feed, [story(1), story(2), full(3), story(4)], none, january(6))
-  second = publish(feed, [story(2), full(3), story(4)], first.record, january(7))
+  feed = Feed { ..without_hold(2), subtitle: "Daily", link: "https://example.com/" }
+  first = publish(feed, [post(1), post(2), full(3), post(4)], none, january(6))
+  second = publish(feed, [post(2), full(3), post(4)], first.record, january(7))
   publish(feed, [full(3), full(4)], second.record, january(17))
 }
 

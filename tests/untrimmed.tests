@@ -1,9 +1,9 @@
 // Tests of a feed that was published before titles, authors and categories were trimmed.
 
 import stablefeed { Entry, Publication, next_to_fetch, publish, rebuild }
-import ./sample { january, layout }
-import ./served { current_of, sealed_of, site, story }
 import ./support/atom_parser { read_page }
+import ./support/documents { current_of, layout, sealed_of }
+import ./support/site { january, post, without_hold }
 
 // The last version that didn't trim wrote this record and current page, so don't write them afresh.
 // They're from a first run on the 6th, and the pages have "2 1 | 5 4 3".
@@ -12,15 +12,19 @@ const kept: Text = kept_bytes.utf8_lossy()
 const current_bytes: [u8] = embed "golden/untrimmed.xml"
 const current: Text = current_bytes.utf8_lossy()
 
+fn old_story(number: Int, title: Str = "Story") -> Entry {
+  Entry { ..post(number, "{title} {number}"), id: "urn:post:{number}" }
+}
+
 // That run's entries. Stories 2 and 4 also had an author and a category that were only white space.
 fn kept_entries() -> List<Entry> {
   [
-    story(5),
-    Entry { ..story(4), title: " \n" },
-    Entry { ..story(3), title: "\tStory 3 ", categories: [" tides", "fuel"] },
-    Entry { ..story(2), authors: ["Bo"], categories: ["fuel"] },
+    old_story(5),
+    Entry { ..old_story(4), title: " \n" },
+    Entry { ..old_story(3), title: "\tStory 3 ", categories: [" tides", "fuel"] },
+    Entry { ..old_story(2), authors: ["Bo"], categories: ["fuel"] },
     Entry {
-      ..story(1),
+      ..old_story(1),
       title: "Story 1\n",
       authors: [" Bo", "Ann\n", "Bo"],
       categories: [" fuel", " tides", "tides"],
@@ -28,7 +32,7 @@ fn kept_entries() -> List<Entry> {
   ]
 }
 
-fn next_run(entries: [Entry]) -> Publication { publish(site(), entries, kept, january(7)) }
+fn next_run(entries: [Entry]) -> Publication { publish(without_hold(2), entries, kept, january(7)) }
 
 fn sealed() -> Map<Text, Text> {
   Map.of(next_run(kept_entries()).documents[..1], page => (page.name, page.xml))
@@ -59,11 +63,11 @@ test "an untrimmed version isn't changed by the same white space, by other, or b
 
   end = each("", " \r\n")
   check_changes_nothing([
-    Entry { ..story(1), authors: ["Bo", "Ann", "Bo{end}"], categories: ["tides{end}", "fuel"] },
-    Entry { ..story(2), authors: ["{end}Bo"], categories: ["fuel"] },
-    Entry { ..story(3, "{end}Story"), categories: ["fuel", "tides"] },
-    Entry { ..story(4), title: end },
-    story(5),
+    Entry { ..old_story(1), authors: ["Bo", "Ann", "Bo{end}"], categories: ["tides{end}", "fuel"] },
+    Entry { ..old_story(2), authors: ["{end}Bo"], categories: ["fuel"] },
+    Entry { ..old_story(3, "{end}Story"), categories: ["fuel", "tides"] },
+    Entry { ..old_story(4), title: end },
+    old_story(5),
   ])
 }
 
