@@ -5,7 +5,7 @@ import ./restarting { start_again }
 import ./support/documents { current_of, sealed_of }
 import ./support/feed_reader { Reader }
 import ./support/first_version { kept, kept_entries, kept_feed, kept_post, repeat_run }
-import ./support/site { january, minute, news, post, without_hold }
+import ./support/site { january, minute, news, post, posts, without_hold }
 
 fn after_reading(take reader: Reader, feed: Feed, run: Publication) -> Reader {
   folder = feed.url.cut_last('/').0
@@ -117,6 +117,12 @@ test "text that imitates an archive page's label doesn't spoil a record" {
   entries = [post(1, page), post(2, page)]
   first = publish(feed, entries, none, january(10))
   expect publish(feed, entries, first.record, january(20)).documents == first.documents
+}
+
+test "a record whose pages don't fit its history is refused" {
+  saved = publish(without_hold(2), posts(7), none, january(10)).record
+  record = saved.replace(`"end":4`, each(`"end":8`, `"end":2`))
+  expect publish(without_hold(2), posts(7), record, january(20)) fails :damaged_record(_)
 }
 
 test "a record is refused if a change would be on no page" {

@@ -1,4 +1,4 @@
-import stablefeed { Entry, Feed, publish }
+import stablefeed { Entry, Feed, Problem, publish }
 import ./support/site { january, news, post }
 import ./support/verdict { verdict }
 
@@ -16,6 +16,15 @@ test "a refusal says which input is wrong" {
 test "two entries can't share an id" {
   expect verdict(() => publish(news(), [post(1), post(2), post(1)], none, january(20)))
     == "two entries have the id urn:1"
+}
+
+test "a site can catch a problem, keep it and print it" {
+  var problems = List<Problem>()
+  _ = publish(news(), [post(1), post(1, "Another")], none, january(6)) catch problem {
+    problems.push(problem)
+  }
+
+  expect problems.map(problem => "{problem}") == ["two entries have the id urn:1"]
 }
 
 test "another feed's record is refused" {
