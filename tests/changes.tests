@@ -1,3 +1,5 @@
+// Tests of what a run counts as changed, and of the times that it gives.
+
 import stablefeed { Feed, Publication, publish }
 import time
 import ./support/documents { current_of }

@@ -1,8 +1,8 @@
+// Tests of the input that a run refuses, and of what it says.
+
 import stablefeed { Entry, Feed, Problem, publish }
 import ./support/site { january, news, post }
 import ./support/verdict { verdict }
-
-fn saved() -> Text { publish(news(), [post(1)], none, january(10)).record }
 
 test "a refusal says which input is wrong" {
   expect verdict(() => publish(Feed { ..news(), author: "" }, [], none, january(20)))
@@ -28,29 +28,9 @@ test "a site can catch a problem, keep it and print it" {
 }
 
 test "another feed's record is refused" {
-  expect verdict(() => publish(Feed { ..news(), id: "urn:status" }, [], saved(), january(20)))
+  saved = publish(news(), [post(1)], none, january(10)).record
+  expect verdict(() => publish(Feed { ..news(), id: "urn:status" }, [], saved, january(20)))
     == "the record belongs to another feed, urn:news"
-}
-
-test "a record that's cut short is refused, and doesn't start the feed again" {
-  record = saved()
-  for size in 0..record.size {
-    expect publish(news(), [], record[..size], january(20)) fails :damaged_record(_)
-  }
-}
-
-test "a record that no run could have returned is refused" {
-  record = each(
-    "\{}",
-    saved().replace(
-      `"updated":` + "{january(10).seconds()}",
-      `"updated":` + "{january(1).seconds() - 1}",
-    ),
-    saved().replace(`"title":"Post 1"`, `"title":"\u0000"`),
-    saved().replace(`"feed.xml"`, `"../feed.xml"`),
-  )
-
-  expect publish(news(), [], record, january(20)) fails :damaged_record(_)
 }
 
 test "a time that Atom can't write is refused" {

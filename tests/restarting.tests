@@ -3,10 +3,11 @@
 import stablefeed { Document, Entry, Feed, HoldSeconds, PageSize, Publication, publish }
 import ./support/atom_parser { read_page }
 import ./support/documents { layout, numbers_on }
+import ./support/feed_reader { Reader, after_reading }
 import ./support/site { january, news, post, posts, without_hold }
 
 // Returns the second run, which is the one that's saved.
-pub fn start_again(feed: Feed, stand_ins: [Entry], entries: [Entry], now: Moment) -> Publication {
+fn start_again(feed: Feed, stand_ins: [Entry], entries: [Entry], now: Moment) -> Publication {
   first = publish(Feed { ..feed, page_size: Int.max_value() }, stand_ins, none, now)
   publish(feed, entries, first.record, now)
 }
@@ -21,6 +22,20 @@ fn after_removing(count: Size, feed: Feed, day: Int) -> Publication {
 fn counts_on(document: Document) -> (Int, Int) {
   items = read_page(document.xml).items
   (items.count((_, seen) => seen.entry is none), items.count((_, seen) => seen.entry is not none))
+}
+
+test "a new record that's started as README.md says brings subscribers up to date" {
+  feed = Feed { ..news(), page_size: each(1, 25), hold_seconds: each(0, 86_400) }
+  lost = publish(feed, [post(1), post(2, "Secret"), post(3, "Secret"), post(4)], none, january(10))
+  subscriber = after_reading(Reader {}, feed, lost)
+
+  entries = [post(1, "Corrected"), post(4)]
+  run = start_again(feed, [post(2, ""), post(3, "")], entries, january(20))
+
+  // An entry with neither a link nor a body is published with empty content.
+  expect after_reading(subscriber, feed, run).surviving()
+    == Map.of(entries, entry => (entry.id, Entry { ..entry, body: :text("") }))
+  expect not run.record.contains("Secret")
 }
 
 test "60 removed ids leave just a current page, with their notices" {

@@ -1,6 +1,6 @@
 // A feed reader, written from RFC 5005 and RFC 6721. It sees only the documents, by their URLs.
 
-import stablefeed { Entry }
+import stablefeed { Entry, Feed, Publication }
 import url
 import ./atom_parser { Seen, read_page }
 
@@ -25,6 +25,14 @@ pub fn Reader.catch_up(edit self, web: Map<Text, Text>, feed_url: Str) {
 // The entries that it knows of, apart from those that were removed.
 pub fn Reader.surviving(self) -> Map<Text, Entry> {
   Map.of(@entries.filter_map((_, seen) => seen.entry), entry => (entry.id, entry))
+}
+
+// The reader once it has caught up with a run's documents.
+pub fn after_reading(take reader: Reader, feed: Feed, run: Publication) -> Reader {
+  folder = feed.url.cut_last('/').0
+  web = Map.of(run.documents, page => ("{folder}/{page.name}", page.xml))
+  reader.catch_up(web, feed.url)
+  reader
 }
 
 fn Reader.learn(edit self, id: Str, seen: Seen) {

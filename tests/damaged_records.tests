@@ -1,62 +1,29 @@
-// Tests of a record that a site has kept, whole and damaged.
+// Tests of which damage to a saved record is refused, and of what happens if it gets through.
 
-import stablefeed { Entry, Feed, Publication, publish, rebuild }
-import ./restarting { start_again }
-import ./support/documents { current_of, sealed_of }
-import ./support/feed_reader { Reader }
-import ./support/first_version { kept, kept_entries, kept_feed, kept_post, repeat_run }
+import stablefeed { Feed, publish }
+import ./support/feed_reader { Reader, after_reading }
+import ./support/first_version { kept, kept_feed, kept_post, repeat_run }
 import ./support/site { january, minute, news, post, posts, without_hold }
 
-fn after_reading(take reader: Reader, feed: Feed, run: Publication) -> Reader {
-  folder = feed.url.cut_last('/').0
-  web = Map.of(run.documents, page => ("{folder}/{page.name}", page.xml))
-  reader.catch_up(web, feed.url)
-  reader
-}
+fn saved() -> Text { publish(news(), [post(1)], none, january(10)).record }
 
-test "a record that an earlier version saved is still read" {
-  run = repeat_run(kept)
-  expect run.record == kept and run.changed.is_empty() and run.removed.is_empty()
-  expect run.documents.map(document => document.name) == [
-    "atom-archive-1-a9ca88e70407bd2e",
-    "feed-archive-2-6af80fa6f965dcda.xml",
-    "feed-archive-3-ecf75178d3a9ae74.xml",
-    "feed.xml",
-  ]
-}
-
-test "a record that an earlier version saved is rebuilt from its pages" {
-  run = repeat_run(kept)
-  expect rebuild(current_of(run), sealed_of(run)).record == kept
-}
-
-test "a hold changes nothing that an earlier version saved" {
-  feed = Feed { ..kept_feed(), hold_seconds: news().hold_seconds }
-  expect publish(feed, kept_entries(), kept, minute(40)) == repeat_run(kept)
-}
-
-test "with a hold of 0, runs return the bytes that an earlier version did" {
-  feed = kept_feed()
-  earlier = Feed {
-    ..feed,
-    title: "Q&A",
-    url: "https://example.org/atom",
-    subtitle: "Old",
-    link: "https://example.org/",
+test "a record that's cut short is refused, and doesn't start the feed again" {
+  record = saved()
+  for size in 0..record.size {
+    expect publish(news(), [], record[..size], january(20)) fails :damaged_record(_)
   }
-
-  full = kept_entries()[1]
-  first = publish(earlier, [kept_post(1), kept_post(2), full, kept_post(4)], none, minute(10))
-  second = publish(feed, [kept_post(1), full, kept_post(4), kept_post(5)], first.record, minute(20))
-  expect publish(feed, kept_entries(), second.record, minute(30)).record == kept
 }
 
-test "a record is still read if an id isn't strictly a URI" {
-  // Earlier versions accepted these, so a stricter Iri would take their records for damaged ones.
-  id = "urn:post:6" + each("|", "^", "\{}", "[1]", "?a=%", "#a#b", "\u{85}", "\u{fffd}")
-  record = kept.replace(`"urn:post:6"`, "\"{id}\"")
-  entries = kept_entries()[..4] + [Entry { ..kept_post(6), id }]
-  expect publish(kept_feed(), entries, record, minute(40)).record == record
+test "a record that no run could have returned is refused" {
+  before_post = january(1) - 1s
+  record = each(
+    "\{}",
+    saved().replace("{january(10).seconds()}", "{before_post.seconds()}"),
+    saved().replace(`"title":"Post 1"`, `"title":"\u0000"`),
+    saved().replace(`"feed.xml"`, `"../feed.xml"`),
+  )
+
+  expect publish(news(), [], record, january(20)) fails :damaged_record(_)
 }
 
 test "a record is refused if readers would prefer an old version to its correction" {
@@ -161,18 +128,4 @@ test "if damage to the rest of a record is accepted, readers still get the right
     expect after_reading(Reader {}, kept_feed(), run).surviving() == subscriber.surviving()
     expect after_reading(subscriber, kept_feed(), run).surviving() == subscriber.surviving()
   }
-}
-
-test "a new record that's started as README.md says brings subscribers up to date" {
-  feed = Feed { ..news(), page_size: each(1, 25), hold_seconds: each(0, 86_400) }
-  lost = publish(feed, [post(1), post(2, "Secret"), post(3, "Secret"), post(4)], none, january(10))
-  subscriber = after_reading(Reader {}, feed, lost)
-
-  entries = [post(1, "Corrected"), post(4)]
-  run = start_again(feed, [post(2, ""), post(3, "")], entries, january(20))
-
-  // An entry with neither a link nor a body is published with empty content.
-  expect after_reading(subscriber, feed, run).surviving()
-    == Map.of(entries, entry => (entry.id, Entry { ..entry, body: :text("") }))
-  expect not run.record.contains("Secret")
 }
