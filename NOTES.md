@@ -19,6 +19,7 @@
 ## Other rules
 ### Entries
 - An entry's content is every field but its id, and includes the order of its authors.
+- `changed` lists its ids by published time and then by id, and `removed` by id. Ids sort as text, so `urn:10` comes before `urn:9`.
 - Ids are compared as they're spelled, as Atom requires.
 - An id or a link that only browsers would take, such as one with `|` in its path, is accepted so long as its host and port are ordinary ones. So `myapp://post/a|b` is accepted, and `myapp://12/a|b` isn't.
 - Titles and summaries are plain text. An HTML body is passed on as it is, and its relative links are based on the entry's link. An entry with neither a link nor a body gets empty content.
@@ -39,8 +40,9 @@
 - The feed's URL is http or https, with no query or fragment. It may have any host that a link may, but a port is at most five digits and at most 65535. It ends in a file name of letters, digits, dots, hyphens and underscores, which doesn't begin with a dot and isn't a sealed page's.
 - A feed may change anything but its id. Sealed pages keep their old title, author and names. Their links are relative, so they survive a move to a new host or folder.
 
-### Damage
-- A record that's found to be damaged is never repaired. It has no overall checksum.
+### Refusals and damage
+- Of several faults, a run reports the first in this order: the feed, each entry in turn, the time of the run, and the record.
+- A record that's found to be damaged is never repaired. It has no overall checksum, and one whose JSON has only been reformatted isn't damaged.
 - A page counts as damaged if it has a field that a run would refuse or tidy, such as an empty author or unsorted categories. Trimming plays no part in that, since earlier versions didn't trim. A current page is also damaged if its URL ends in the name of a page that it leads to.
 - From the oldest page to the current one, items go in the order in which runs publish them, and each item of an id is later than the one before. If two pages disagree on that, the newer is named as damaged.
 - The current page says which feed it is, so if a sealed page has another id, the sealed page is named as damaged.

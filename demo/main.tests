@@ -100,6 +100,30 @@ fn publish_sample() -> Text {
   io.list_names("public").first_where(name => name != "feed.xml") else panic("one is sealed")
 }
 
+fn check_refusal(reason: Str) {
+  before = copy Fs.files
+  expect main() == 1 and Fs.files == before
+  expect Log.lines.any(line => line.contains(reason))
+}
+
+test "if two posts have the same number, it names their id and writes nothing" {
+  _ = publish_sample()
+  io.save("posts.json", sample_posts.replace(`"number": 5`, `"number": 4`))
+  check_refusal("two entries have the id tag:example.com,2027:news/4")
+}
+
+test "if posts.json is cut short or missing, it fails and writes nothing" {
+  _ = publish_sample()
+  if each(true, false) {
+    io.save("posts.json", sample_posts[..100])
+  } else {
+    io.remove("posts.json")
+  }
+
+  before = copy Fs.files
+  expect main() == 1 and Fs.files == before
+}
+
 test "a sealed page that's damaged is written again" {
   path: Path = "public/{publish_sample()}"
   page = io.read(path)
@@ -184,12 +208,6 @@ test "without its record it carries on from the page that its URL names" {
   record = previous_record("https://example.com/feed.xml")
   io.rename("public/feed.xml", "public/all.atom")
   expect record is not none and previous_record("https://example.com/all.atom") == record
-}
-
-fn check_refusal(reason: Str) {
-  before = copy Fs.files
-  expect main() == 1 and Fs.files == before
-  expect Log.lines.any(line => line.contains(reason))
 }
 
 test "if a sealed page is missing too, it names that page and writes nothing" {

@@ -2,8 +2,10 @@
 
 import stablefeed { Feed, Publication, publish }
 import time
-import ./support/documents { current_of }
-import ./support/site { january, news, post }
+import ./support/atom_parser { read_page }
+import ./support/documents { current_of, layout, sealed_of }
+import ./support/site { dated, january, news, post, posts, with_hold }
+import ./support/verdict { verdict }
 
 // The updated times on the current page, from the top. The feed's own comes first.
 fn times(run: Publication) -> List<Moment> {
@@ -66,4 +68,35 @@ test "a run in the last second that Atom can write may be repeated" {
   first = publish(news(), [post(1)], none, last_second)
   expect publish(news(), [post(1)], first.record, last_second)
     == Publication { ..first, changed: [] }
+}
+
+test "changed ids go by published time and then by id, and removed ones by id" {
+  before = [post(3), dated(9, january(1)), dated(10, january(2))]
+  after = [post(3, "Retitled"), dated(4, january(5)), dated(20, january(5)), dated(7, january(1))]
+  run = publish(news(), after, publish(news(), before, none, january(6)).record, january(7))
+  expect run.changed == ["urn:7", "urn:3", "urn:20", "urn:4"] and run.removed == ["urn:10", "urn:9"]
+}
+
+test "a new host for the feed moves its own time and its link back, and nothing else" {
+  first = publish(with_hold(2), posts(5), none, january(6))
+  moved = Feed { ..with_hold(2), url: "https://example.org/feed.xml" }
+  run = publish(moved, posts(5), first.record, january(7))
+  expect run.changed.is_empty() and run.removed.is_empty() and sealed_of(run) == sealed_of(first)
+  expect layout(run) == "2 1 | 5 4 3"
+  expect times(run) == [january(7), january(5), january(4), january(3)]
+  expect read_page(current_of(run)).links["prev-archive"]
+    == "https://example.org/{first.documents[0].name}"
+}
+
+test "once the feed's time is the last second, a run may seal pages but can't change the feed" {
+  last_second = Moment.from_seconds(253_402_300_799)
+  first = publish(news(), posts(5), none, last_second)
+  expect layout(first) == "5 4 3 2 1"
+
+  run = publish(with_hold(2), posts(5), first.record, january(7))
+  expect layout(run) == "2 1 | 5 4 3" and times(run)[0] == last_second
+
+  renamed = Feed { ..with_hold(2), title: "Latest" }
+  expect verdict(() => publish(renamed, posts(5), run.record, january(7)))
+    == "the time of the run must be within the years 0 to 9999"
 }

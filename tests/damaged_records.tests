@@ -1,11 +1,21 @@
 // Tests of which damage to a saved record is refused, and of what happens if it gets through.
 
-import stablefeed { Feed, publish }
+import json
+import stablefeed { Feed, Publication, publish }
 import ./support/feed_reader { Reader, after_reading }
 import ./support/first_version { kept, kept_feed, kept_post, repeat_run }
-import ./support/site { january, minute, news, post, posts, without_hold }
+import ./support/site { january, minute, news, post, posts, with_hold, without_hold }
 
 fn saved() -> Text { publish(news(), [post(1)], none, january(10)).record }
+
+test "a record that's only been reformatted isn't damaged" {
+  first = publish(with_hold(2), posts(5), none, january(6))
+  sorted = json.sort_keys(first.record) else panic("a record is JSON")
+  record =
+    each(first.record + "\n", "\u{feff}" + first.record, json.pretty(sorted).replace("\n", "\r\n"))
+
+  expect publish(with_hold(2), posts(5), record, january(7)) == Publication { ..first, changed: [] }
+}
 
 test "a record that's cut short is refused, and doesn't start the feed again" {
   record = saved()

@@ -1,6 +1,6 @@
 // Tests of the URLs at which a feed can be served.
 
-import stablefeed { Feed, publish, rebuild }
+import stablefeed { Entry, Feed, publish, rebuild }
 import ./support/atom_parser { read_page }
 import ./support/documents { current_of, layout, sealed_of }
 import ./support/iri_grammar { HostForm, Ipv6 }
@@ -38,6 +38,18 @@ test "a feed can be served from a host that has percent escapes" {
 test "a feed's URL still has to be a web address that can be fetched" {
   url = each("myapp://12/feed.xml", "https:///feed.xml", "https://example.com:65536/feed.xml")
   expect publish(Feed { ..news(), url }, [], none, january(6)) fails :invalid_feed(_)
+}
+
+test "a feed's port has at most five digits and is at most 65535, though a link's needn't" {
+  (port, is_allowed) = each(("65535", true), ("00080", true), ("000080", false), ("65536", false))
+  address = "https://example.com:{port}/feed.xml"
+  expect publish(news(), [Entry { ..post(1), link: address }], none, january(6)) succeeds
+  expect verdict(() => publish(served_at(address), [], none, january(6)))
+    == if is_allowed {
+      "accepted"
+    } else {
+      "the feed's url must be an http or https URL that ends in a plain file name"
+    }
 }
 
 test "a feed can be served from any host" (host: HostForm, port: u16?) {

@@ -75,3 +75,20 @@ test "no IRI can be given a character that ends it in a text" (iri: Iri, positio
     check_refused(characters[..at].join("") + stray + characters[at..].join(""))
   }
 }
+
+test "an id that only browsers would take needs an ordinary host" {
+  check_accepted("myapp://post/a|b")
+  check_refused("myapp://12/a|b")
+}
+
+test "ids are compared as they're spelled" {
+  ids = ["https://example.com/A", "https://example.com/%41", "HTTPS://example.com/A"]
+  entries = ids.map(id => Entry { ..post(1), id })
+  together = publish(news(), entries, none, january(6))
+  expect read_page(current_of(together)).items.keys().sorted()
+    == entries.map(entry => entry.id).sorted()
+
+  first = publish(news(), [entries[0]], none, january(6))
+  run = publish(news(), [entries[1]], first.record, january(7))
+  expect run.changed == [entries[1].id] and run.removed == [entries[0].id]
+}

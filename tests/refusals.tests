@@ -40,3 +40,25 @@ test "a time that Atom can't write is refused" {
   record = publish(news(), [], none, last_second).record
   expect publish(news(), [post(1)], record, last_second) fails :time_out_of_range
 }
+
+test "faults are reported in turn: the feed, each entry, the time of the run and the record" {
+  var feed = Feed { ..news(), url: "https://example.com/feed/" }
+  var entries: List<Entry> = [Entry { ..post(2), link: "/2" }, post(1), post(1)]
+  var now = Moment.from_seconds(253_402_300_800)
+  expect verdict(() => publish(feed, entries, "", now))
+    == "the feed's url must be an http or https URL that ends in a plain file name"
+
+  feed = news()
+  expect verdict(() => publish(feed, entries, "", now))
+    == "entry urn:2: its link must be an absolute URI"
+
+  entries[0] = post(2)
+  expect verdict(() => publish(feed, entries, "", now)) == "two entries have the id urn:1"
+
+  entries.truncate(2)
+  expect verdict(() => publish(feed, entries, "", now))
+    == "the time of the run must be within the years 0 to 9999"
+
+  now = january(6)
+  expect verdict(() => publish(feed, entries, "", now)).starts_with("the record can't be read: ")
+}

@@ -3,7 +3,7 @@
 import stablefeed { Entry, Feed, Publication, publish }
 import ./support/atom_parser { Seen, read_page }
 import ./support/documents { layout, numbers_on }
-import ./support/site { january, news, post, posts, with_hold, without_hold }
+import ./support/site { dated, january, news, post, posts, with_hold, without_hold }
 
 fn first_run(count: Size) -> Publication {
   publish(without_hold(2), posts(count), none, january(10))
@@ -22,8 +22,6 @@ fn long_page() -> Publication {
 fn batch(first: Int, last: Int, day: Int) -> List<Entry> {
   List.filled_by(last - first + 1, i => dated(first + i, january(day) + 1m * (i + 1)))
 }
-
-fn dated(number: Int, published: Moment) -> Entry { Entry { ..post(number), published } }
 
 fn down(high: Int, low: Int) -> Text { List.filled_by(high - low + 1, i => "{high - i}").join(" ") }
 

@@ -25,6 +25,8 @@ pub fn post(number: Int, title: Str? = none) -> Entry {
   Entry { id: "urn:{number}", title: title else "Post {number}", published: january(number) }
 }
 
+pub fn dated(number: Int, published: Moment) -> Entry { Entry { ..post(number), published } }
+
 pub fn posts(count: Size) -> List<Entry> { List.filled_by(count, i => post(i + 1)) }
 
 // Its pages have "2 1 | 5 4 3".
