@@ -7,9 +7,9 @@ must only panic explicitly
 
 import json
 import ./src/archive { number_in }
-import ./src/entry { Content, content_of, has_valid_content, is_content_of }
+import ./src/entry { Content, content_of, is_publishable, is_content_of }
 import ./src/feed { FileName, header_of }
-import ./src/history { Change, are_trimmed, shown, surviving_entries }
+import ./src/history { Change, are_trimmed, latest_trimmed_content, surviving_entries }
 import ./src/problem
 import ./src/record { Record }
 import ./src/rules {
@@ -118,7 +118,7 @@ pub fn rebuild(current: Str, sealed: Map<Text, Text>) -> Rebuilt fails PageProbl
 
   claim if succeeds {
     result.entries.all_distinct(entry => entry.id)
-      and every entry in result.entries { has_valid_content(entry) }
+      and every entry in result.entries { is_publishable(entry) }
   }
 
   claim terminates
@@ -157,13 +157,15 @@ fn next_record(feed: Feed, entries: [Entry], previous: Str?, now: Moment) -> (Re
   // The new record shows each entry as it was given, and no others.
   claim if succeeds {
     every entry in entries {
-      content_of(entry) returns content and shown(result.0.history, entry.id) == content
+      content_of(entry) returns content
+        and latest_trimmed_content(result.0.history, entry.id) == content
     }
   }
 
   claim if succeeds {
     every id: Iri {
-      shown(result.0.history, id) is none or any entry in entries { entry.id == id }
+      latest_trimmed_content(result.0.history, id) is none
+        or any entry in entries { entry.id == id }
     }
   }
 
@@ -275,7 +277,7 @@ spec fn is_up_to_date(record: Record, feed: Feed, entries: [Entry]) -> Bool {
   header_of(feed) returns header
     and record.header == header
     and contents_by_id(entries) returns wanted
-    and (every id: Iri { shown(record.history, id) == wanted.get(id) })
+    and (every id: Iri { latest_trimmed_content(record.history, id) == wanted.get(id) })
     and (every page in record.pages { page.name != header.file_name })
     and record.fits_from(record.sealed_count(), feed.page_size, feed.hold_seconds)
 }

@@ -1,4 +1,4 @@
-import ./src/entry { untrimmed_content_of }
+import ./src/entry { checked_fields }
 import ./tests/support/spelling { spelled }
 
 const pieces: List<Text> = [" ", "\t", "\n", "\r", "a", "b", "\u{a0}"]
@@ -21,7 +21,7 @@ test "any untrimmed version is rebuilt, and publishing it again changes nothing"
 
   // This is the record that an earlier version would have made.
   news = Feed { id: "urn:news", title: "News", author: "Ann", url: "https://example.com/feed.xml" }
-  contents = Map.of_pairs([(Iri(given.id), untrimmed_content_of(given))])
+  contents = Map.of_pairs([(Iri(given.id), checked_fields(given))])
   before = publication_of(Record.first(header_of(news), contents, 60), [])
 
   rebuilt = rebuild(before.documents[0].xml, Map())

@@ -41,15 +41,15 @@ pub data Content {
 }
 
 pub fn content_of(entry: Entry) -> Content fails InvalidField {
-  claim succeeds == has_valid_content(entry)
+  claim succeeds == is_publishable(entry)
   claim if succeeds { is_content_of(result, entry) }
-  claim if succeeds { is_tidy(result) and is_trimmed(result) }
+  claim if succeeds { has_checked_names(result) and is_trimmed(result) }
 
   prove every text: Text { has_bare_ends(with_line_feeds(trimmed(text))) } by {
     values.line_feeds_keep_bare_ends(trimmed(text))
   }
 
-  untrimmed_content_of(Entry {
+  checked_fields(Entry {
     ..entry,
     title: trim(entry.title),
     authors: entry.authors.map(name => Text(trim(name))),
@@ -57,11 +57,11 @@ pub fn content_of(entry: Entry) -> Content fails InvalidField {
   })
 }
 
-// Earlier versions didn't trim, so this is the content that records and served pages may have.
-pub fn untrimmed_content_of(entry: Entry) -> Content fails InvalidField {
+// This doesn't trim, so it also suits an entry that's read from a served page.
+pub fn checked_fields(entry: Entry) -> Content fails InvalidField {
   claim succeeds == has_valid_fields(entry)
-  claim if succeeds { is_untrimmed_content_of(result, entry) }
-  claim if succeeds { is_tidy(result) }
+  claim if succeeds { has_checked_fields_of(result, entry) }
+  claim if succeeds { has_checked_names(result) }
 
   categories = checked_categories(entry.categories)
 
@@ -111,7 +111,7 @@ fn checked_body(body: Body) -> CheckedBody fails InvalidField {
 
 // What content that an earlier version kept counts as today.
 pub fn Content.trimmed(self) -> Content {
-  claim if is_tidy(self) and has_nothing_to_trim(self) { result == self }
+  claim if has_checked_names(self) and has_nothing_to_trim(self) { result == self }
   claim is_trimming_of(result, self)
 
   Content {
@@ -140,7 +140,7 @@ pub fn entry_of(id: Str, content: Content) -> Entry {
     entry_gives_trimmed_content(result, content, as_trimmed(content))
   }
 
-  claim if is_tidy(content) { has_valid_content(result) }
+  claim if has_checked_names(content) { is_publishable(result) }
 
   Entry {
     id,
@@ -161,7 +161,7 @@ fn body_of(body: CheckedBody) -> Body {
   }
 }
 
-pub spec fn has_valid_content(entry: Entry) -> Bool {
+pub spec fn is_publishable(entry: Entry) -> Bool {
   opaque
   has_valid_fields(entry)
     and (every name in entry.authors { not trimmed(name).is_empty() })
@@ -186,7 +186,7 @@ pub spec fn is_content_of(content: Content, entry: Entry) -> Bool {
   has_fields_of(content, entry, text => with_line_feeds(trimmed(text)))
 }
 
-spec fn is_untrimmed_content_of(content: Content, entry: Entry) -> Bool {
+spec fn has_checked_fields_of(content: Content, entry: Entry) -> Bool {
   opaque
   has_fields_of(content, entry, text => with_line_feeds(text))
 }
@@ -261,8 +261,9 @@ spec fn has_nothing_to_trim(content: Content) -> Bool {
     and (every name in content.categories { has_bare_ends(name) })
 }
 
-// What holds of all content that a run accepts, beyond what its type says.
-pub spec fn is_tidy(content: Content) -> Bool {
+// No author or category is empty, and the categories are sorted, with no repeats. This allows white
+// space at their ends, so it holds of what every version of this package has written.
+pub spec fn has_checked_names(content: Content) -> Bool {
   opaque
   (every name in content.authors { not name.is_empty() })
     and (every name in content.categories { not name.is_empty() })

@@ -2,8 +2,8 @@
 // stands, as it does for a reader who has every page.
 
 import ./entry {
-  Content, Entry, as_trimmed, entry_of, has_valid_content, is_content_of, is_entry_of, is_tidy,
-  is_trimmed,
+  Content, Entry, as_trimmed, entry_of, is_publishable, is_content_of, is_entry_of,
+  has_checked_names, is_trimmed,
 }
 import ./values { Iri, Time }
 
@@ -15,11 +15,15 @@ pub spec fn latest(history: [Change], id: Str) -> Change? {
   history.last_where(change => change.id == id)
 }
 
-// An entry's content, unless it was removed or never published.
-pub spec fn written(history: [Change], id: Str) -> Content? { (try latest(history, id)).content }
+// An entry's content as it was written, unless it was removed or never published.
+pub spec fn latest_content(history: [Change], id: Str) -> Content? {
+  (try latest(history, id)).content
+}
 
 // The same once it's trimmed, which is how it's compared.
-pub spec fn shown(history: [Change], id: Str) -> Content? { as_trimmed(try written(history, id)) }
+pub spec fn latest_trimmed_content(history: [Change], id: Str) -> Content? {
+  as_trimmed(try latest_content(history, id))
+}
 
 pub spec fn are_trimmed(wanted: Map<Iri, Content>) -> Bool {
   every _, content in wanted { is_trimmed(content) }
@@ -44,9 +48,9 @@ pub spec fn is_oldest_first(history: [Change]) -> Bool {
   }
 }
 
-pub spec fn are_tidy(changes: [Change]) -> Bool {
+pub spec fn have_checked_names(changes: [Change]) -> Bool {
   every change in changes {
-    if change.content is some(content) { is_tidy(content) }
+    if change.content is some(content) { has_checked_names(content) }
   }
 }
 
@@ -82,11 +86,11 @@ pub fn differences(history: [Change], wanted: Map<Iri, Content>, at: Time) -> Li
   claim every change in result {
     change.at == at
       and change.content == wanted.get(change.id)
-      and change.content != shown(history, change.id)
+      and change.content != latest_trimmed_content(history, change.id)
   }
 
   claim every id: Iri {
-    if shown(history, id) != wanted.get(id) { has_id(result, id) }
+    if latest_trimmed_content(history, id) != wanted.get(id) { has_id(result, id) }
   }
 
   claim every later, change in result {
@@ -98,7 +102,9 @@ pub fn differences(history: [Change], wanted: Map<Iri, Content>, at: Time) -> Li
   var changes = List<Change>()
   for id, position in positions {
     invariant every done, _ in positions {
-      _rest.has(done) or wanted.get(done) == shown(history, done) or has_id(changes, done)
+      _rest.has(done)
+        or wanted.get(done) == latest_trimmed_content(history, done)
+        or has_id(changes, done)
     }
 
     content: read Content? = wanted.get(id)
@@ -109,7 +115,7 @@ pub fn differences(history: [Change], wanted: Map<Iri, Content>, at: Time) -> Li
 
   for id, content in wanted {
     invariant every done, _ in positions {
-      wanted.get(done) == shown(history, done) or has_id(changes, done)
+      wanted.get(done) == latest_trimmed_content(history, done) or has_id(changes, done)
     }
 
     invariant every done, _ in wanted {
@@ -159,18 +165,18 @@ pub fn extend(edit history: List<Change>, sealed: Size, fresh: [Change]) {
 
 // The latest version of each entry that hasn't been removed, from the newest.
 pub fn surviving_entries(history: [Change]) -> List<Entry> {
-  proved require are_tidy(history)
+  proved require have_checked_names(history)
   claim result.all_distinct(entry => entry.id)
   claim every entry in result {
-    has_valid_content(entry)
-      and shown(history, entry.id) is some(content)
+    is_publishable(entry)
+      and latest_trimmed_content(history, entry.id) is some(content)
       and is_content_of(content, entry)
-      and written(history, entry.id) is some(kept)
+      and latest_content(history, entry.id) is some(kept)
       and is_entry_of(entry, kept)
   }
 
   claim every id: Iri {
-    shown(history, id) is none or any entry in result { entry.id == id }
+    latest_trimmed_content(history, id) is none or any entry in result { entry.id == id }
   }
 
   positions = latest_positions(history)

@@ -6,9 +6,9 @@
 
 import time
 import ./atom
-import ./entry { Body, Entry, untrimmed_content_of }
+import ./entry { Body, Entry, checked_fields }
 import ./feed { Feed, FileName, Header, header_of }
-import ./history { Change, are_tidy, order_of }
+import ./history { Change, have_checked_names, order_of }
 import ./markup
 import ./values { Iri, Time }
 
@@ -19,7 +19,7 @@ pub type Parsed {
   pub readonly changes: List<Change>,
   pub readonly previous: FileName?,
 }
-  claim are_tidy(@changes)
+  claim have_checked_names(@changes)
 
 // An archive page's links are relative, so it's written the same whatever its header's folder is.
 const any_folder = "https://example.com/"
@@ -77,7 +77,7 @@ fn read_page(xml: Str) -> Parsed? {
 type Reader { rest: Str }
 
 fn Reader.changes(edit self) -> List<Change>? {
-  claim if result is some(found) { are_tidy(found) }
+  claim if result is some(found) { have_checked_names(found) }
 
   var changes = List<Change>()
   while @between(`<at:deleted-entry ref="`, `"`) is some(id) {
@@ -93,7 +93,7 @@ fn Reader.changes(edit self) -> List<Change>? {
 
 // Reads what follows an entry's opening tag.
 fn Reader.version(edit self) -> Change? {
-  claim if result is some(change) { are_tidy([change]) }
+  claim if result is some(change) { have_checked_names([change]) }
   claim @rest.size <= old @rest.size
 
   id = try Iri.of(try @element("id"))
@@ -107,7 +107,7 @@ fn Reader.version(edit self) -> Change? {
   entry.body = @body()
   _ = try @between("</entry>", "\n")
 
-  content = untrimmed_content_of(entry) catch _ { return none }
+  content = checked_fields(entry) catch _ { return none }
   Change { id, at, content }
 }
 

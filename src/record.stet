@@ -9,7 +9,7 @@ import ./entry { Content, is_trimmed }
 import ./feed { FileName, Header, HoldSeconds, PageSize }
 import ./history {
   Change, are_trimmed, backdated_id, differences, extend, is_oldest_first, latest, latest_wins,
-  misordered_id, shown,
+  misordered_id, latest_trimmed_content,
 }
 import ./markup
 import ./problem { Problem }
@@ -80,7 +80,7 @@ pub fn Record.of(
 // catalog doesn't all look new.
 pub fn Record.first(take header: Header, wanted: Map<Iri, Content>, now: Time) -> Record {
   proved require are_trimmed(wanted)
-  claim every id: Iri { shown(result.history, id) == wanted.get(id) }
+  claim every id: Iri { latest_trimmed_content(result.history, id) == wanted.get(id) }
   claim latest_wins(result.history) and is_oldest_first(result.history)
   claim result.header == old header and result.updated == now and result.pages.is_empty()
   claim every change in result.history {
@@ -108,13 +108,13 @@ pub fn Record.update(
 
   // The history ends with just the wanted entries, each under the id that it was given.
   claim if succeeds {
-    every id: Iri { shown(@history, id) == wanted.get(id) }
+    every id: Iri { latest_trimmed_content(@history, id) == wanted.get(id) }
   }
 
   // An entry's time stays if its content does, and otherwise passes every time before it.
   claim if succeeds {
     every id: Iri {
-      if shown(old @history, id) == wanted.get(id) {
+      if latest_trimmed_content(old @history, id) == wanted.get(id) {
         latest(@history, id) == latest(old @history, id)
       } else {
         latest(@history, id) is some(change)
@@ -136,7 +136,7 @@ pub fn Record.update(
 
   // Repeating a run changes nothing.
   spec is_repeat = old header == old @header
-    and every id: Iri { shown(old @history, id) == wanted.get(id) }
+    and every id: Iri { latest_trimmed_content(old @history, id) == wanted.get(id) }
 
   claim if is_repeat or fails { self == old self } else { @updated == max(now, old @updated + 1) }
   claim if succeeds and is_repeat { result.is_empty() }
@@ -271,13 +271,13 @@ pub spec fn Record.follows(self, before: Record) -> Bool {
     and before.history[..before.sealed_count()].is_prefix_of(@history)
     and (if before.is_faithful() { @is_faithful() })
     and every id: Iri {
-      if shown(@history, id) == shown(before.history, id) {
+      if latest_trimmed_content(@history, id) == latest_trimmed_content(before.history, id) {
         latest(@history, id) == latest(before.history, id)
       } else {
         latest(@history, id) is some(change)
           and change.at == @updated
           and change.at > before.updated
-          and change.content == shown(@history, id)
+          and change.content == latest_trimmed_content(@history, id)
       }
     }
 }

@@ -3,9 +3,9 @@
 import json
 import ../stablefeed { Document, Publication }
 import ./archive { Page }
-import ./entry { Entry, has_valid_content, is_content_of, is_entry_of }
+import ./entry { Entry, is_publishable, is_content_of, is_entry_of }
 import ./feed { Feed, is_header_of, is_valid_feed }
-import ./history { shown }
+import ./history { latest_trimmed_content }
 import ./markup
 import ./parse { Parsed }
 import ./record { Record }
@@ -17,7 +17,7 @@ pub spec fn is_valid_input(feed: Feed, entries: [Entry], now: Moment) -> Bool {
 
 pub spec fn are_valid_entries(entries: [Entry]) -> Bool {
   entries.all_distinct(entry => entry.id)
-    and every entry in entries { values.is_valid_iri(entry.id) and has_valid_content(entry) }
+    and every entry in entries { values.is_valid_iri(entry.id) and is_publishable(entry) }
 }
 
 pub spec fn is_sound_record(saved: Str) -> Bool {
@@ -45,17 +45,19 @@ pub spec fn shows(record: Record, feed: Feed, entries: [Entry]) -> Bool {
 
 pub spec fn shows_entries(record: Record, entries: [Entry]) -> Bool {
   (every entry in entries {
-    shown(record.history, entry.id) is some(content) and is_content_of(content, entry)
+    latest_trimmed_content(record.history, entry.id) is some(content)
+      and is_content_of(content, entry)
   })
     and (every id: Iri {
-      shown(record.history, id) is none or any entry in entries { entry.id == id }
+      latest_trimmed_content(record.history, id) is none or any entry in entries { entry.id == id }
     })
 }
 
 // Each entry even has the white space that its latest version was written with.
 pub spec fn are_as_written(entries: [Entry], record: Record) -> Bool {
   every entry in entries {
-    history.written(record.history, entry.id) is some(content) and is_entry_of(entry, content)
+    history.latest_content(record.history, entry.id) is some(content)
+      and is_entry_of(entry, content)
   }
 }
 

@@ -2,7 +2,7 @@
 
 import ./archive { Page }
 import ./feed { FileName }
-import ./history { Change, are_tidy, is_oldest_first, latest_wins, order_of }
+import ./history { Change, have_checked_names, is_oldest_first, latest_wins, order_of }
 import ./markup
 import ./parse { Parsed }
 import ./problem { PageProblem }
@@ -13,7 +13,7 @@ const not_as_written = "it isn't written as this package writes such a page"
 
 pub fn rebuild_record(current: Str, sealed: Map<Text, Text>) -> Record fails PageProblem {
   claim if succeeds {
-    result.is_sound() and result.is_faithful() and are_tidy(result.history)
+    result.is_sound() and result.is_faithful() and have_checked_names(result.history)
   }
 
   claim if succeeds { result.current_markup() == current }
@@ -28,7 +28,7 @@ pub fn rebuild_record(current: Str, sealed: Map<Text, Text>) -> Record fails Pag
   for i, linked in older {
     invariant pages.size == i and timeline.changes.size == (pages.last()?.end else 0)
     invariant every j, page in pages { page.name == older[j].name and page.xml == older[j].xml }
-    invariant are_pages_of(pages, timeline.changes) and are_tidy(timeline.changes)
+    invariant are_pages_of(pages, timeline.changes) and have_checked_names(timeline.changes)
 
     timeline.add_page(linked.name, linked.page.changes)
     pages.push(Page { name: linked.name, end: timeline.changes.size, xml: linked.xml })
