@@ -1,10 +1,8 @@
 // A feed's history is a list of changes, oldest first. The last one for an id says how that entry
 // stands, as it does for a reader who has every page.
 
-import ./entry {
-  Content, Entry, as_trimmed, entry_of, is_publishable, is_content_of, is_entry_of,
-  has_checked_names, is_trimmed,
-}
+import ./entry { Content, Entry, has_checked_names, is_content_of, is_publishable, is_trimmed }
+import ./untrimmed { as_trimmed, counts_as, entry_of, is_entry_of }
 import ./values { Iri, Time }
 
 // A version of an entry or, with no content, the notice of its removal.
@@ -129,13 +127,6 @@ pub fn differences(history: [Change], wanted: Map<Iri, Content>, at: Time) -> Li
   // ties, so that the order in which a site lists its entries makes no difference.
   changes.sort_by(change => (date_of(change), change.id[..]))
   changes
-}
-
-// An earlier version may have kept white space that's now trimmed, and losing that isn't an edit.
-fn counts_as(kept: Content?, wanted: read Content?) -> Bool {
-  claim if wanted.map(as_trimmed) == wanted { result == (kept.map(as_trimmed) == wanted) }
-
-  kept == wanted or (kept is some(content) and content.trimmed() == wanted)
 }
 
 // Runs leave a history sorted by this, since each is later than the one before it.

@@ -3,12 +3,13 @@
 import json
 import ../stablefeed { Document, Publication }
 import ./archive { Page }
-import ./entry { Entry, is_publishable, is_content_of, is_entry_of }
+import ./entry { Entry, is_publishable, is_content_of }
 import ./feed { Feed, is_header_of, is_valid_feed }
 import ./history { latest_trimmed_content }
 import ./markup
 import ./parse { Parsed }
 import ./record { Record }
+import ./untrimmed { is_entry_of }
 import ./values { Iri, Time }
 
 pub spec fn is_valid_input(feed: Feed, entries: [Entry], now: Moment) -> Bool {

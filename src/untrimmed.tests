@@ -1,5 +1,12 @@
-import ./src/entry { checked_fields }
-import ./tests/support/spelling { spelled }
+// This makes its record by hand, since no run writes an untrimmed version any more.
+
+import json
+import ../stablefeed { Document, Feed, Publication, publish, rebuild }
+import ../tests/support/spelling { spelled }
+import ./entry { checked_fields }
+import ./feed { header_of }
+import ./record { Record }
+import ./values { Iri }
 
 const pieces: List<Text> = [" ", "\t", "\n", "\r", "a", "b", "\u{a0}"]
 
@@ -22,9 +29,11 @@ test "any untrimmed version is rebuilt, and publishing it again changes nothing"
   // This is the record that an earlier version would have made.
   news = Feed { id: "urn:news", title: "News", author: "Ann", url: "https://example.com/feed.xml" }
   contents = Map.of_pairs([(Iri(given.id), checked_fields(given))])
-  before = publication_of(Record.first(header_of(news), contents, 60), [])
+  record = Record.first(header_of(news), contents, 60)
+  page = Document { name: "feed.xml", xml: record.current_page(), is_sealed: false }
+  before = Publication { record: json.encode(record), documents: [page], changed: [], removed: [] }
 
-  rebuilt = rebuild(before.documents[0].xml, Map())
+  rebuilt = rebuild(page.xml, Map())
   expect rebuilt.record == before.record
 
   given.authors.retain(name => has_more_than_white_space(name))
