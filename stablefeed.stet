@@ -154,30 +154,7 @@ pub fn next_to_fetch(name: Str?, xml: Str) -> Text? fails PageProblem {
 
 fn next_record(feed: Feed, entries: [Entry], previous: Str?, now: Moment) -> (Record, List<Change>)
     fails Problem {
-  // The new record shows each entry as it was given, and no others.
-  claim if succeeds {
-    every entry in entries {
-      content_of(entry) returns content
-        and latest_trimmed_content(result.0.history, entry.id) == content
-    }
-  }
-
-  claim if succeeds {
-    every id: Iri {
-      latest_trimmed_content(result.0.history, id) is none
-        or any entry in entries { entry.id == id }
-    }
-  }
-
-  claim if succeeds and previous is some(saved) {
-    every record: Record {
-      if json.spells(saved, record) {
-        record.pages.size <= result.0.pages.size
-          and result.0.pages[..record.pages.size] == record.pages
-      }
-    }
-  }
-
+  // `publish` relies on these, and repeats them in terms of what it returns.
   claim if succeeds { result.0.is_sound() and shows(result.0, feed, entries) }
   claim if succeeds { carries_on(result.0, previous, now) }
   claim if succeeds { is_sealed_for(result.0, feed, previous) }
@@ -186,7 +163,7 @@ fn next_record(feed: Feed, entries: [Entry], previous: Str?, now: Moment) -> (Re
   claim if is_valid_input(feed, entries, now) and can_carry_on(feed, previous) { succeeds }
   claim if previous is some(saved) and is_sound_record(saved) { never fails :damaged_record(_) }
 
-  // A run leaves nothing for its repeat to do.
+  // A run leaves nothing for its repeat to do. `repeated_run` in proved.stet needs these two.
   claim if succeeds { is_up_to_date(result.0, feed, entries) }
   claim if is_valid_input(feed, entries, now) and previous is some(saved) {
     every record: Record {
