@@ -141,9 +141,12 @@ pub fn Record.update(
   claim if is_repeat or fails { self == old self } else { @updated == max(now, old @updated + 1) }
   claim if succeeds and is_repeat { result.is_empty() }
 
+  // Atom can't write a later time, so a feed that has reached this one can't change.
+  spec last_second_of_9999 = 253_402_300_799
+
   claim fails
     == (old header.id != old @header.id
-      or (old @updated == 253_402_300_799 and not is_repeat)
+      or (old @updated == last_second_of_9999 and not is_repeat)
       or any page in old @pages { page.name == old header.file_name })
 
   // Another feed's record would have all of that feed's entries announced as removed.
@@ -175,7 +178,8 @@ pub fn Record.seal(edit self, page_size: PageSize, hold_seconds: HoldSeconds) {
 
   // Each new page has the changes that follow the page before it, and links to that page.
   claim every i in old @pages.size..@pages.size {
-    @pages[i].xml == markup.archive_page(@header, @pages[i].name, @changes_on(i), @name_before(i))
+    changes = changes_on(@pages, i, @history)
+    @pages[i].xml == markup.archive_page(@header, @pages[i].name, changes, name_before(@pages, i))
   }
 
   // A page keeps its name forever, so one that no disk can hold would stop every later run.
@@ -228,7 +232,7 @@ pub spec fn Record.current_markup(self) -> [u8] {
 // Each page from this one on is full and was due to be sealed, and no other is due.
 pub spec fn Record.seals_what_is_due(self, first: Size, page_size: Int, hold_seconds: Int) -> Bool {
   @fits_from(@sealed_count(), page_size, hold_seconds) and every i in first..@pages.size {
-    start = @pages.get(i - 1)?.end else 0
+    start = start_of(@pages, i)
     @pages[i].end == start + page_size and not @fits_from(start, page_size, hold_seconds)
   }
 }
@@ -285,13 +289,7 @@ pub spec fn Record.follows(self, before: Record) -> Bool {
 // What's checked of a record that's read.
 pub spec fn Record.is_sound(self) -> Bool {
   opaque
-  latest_wins(@history) and is_oldest_first(@history) and @has_sound_pages()
-}
-
-spec fn Record.has_sound_pages(self) -> Bool {
-  every i, page in @pages {
-    archive.is_sound(page, i + 1, @history[page.end - 1], @name_before(i))
-  }
+  latest_wins(@history) and is_oldest_first(@history) and are_sound_pages(@pages, @history)
 }
 
 // Each sealed page was written from its part of the history, under some header. Every run keeps
@@ -299,24 +297,33 @@ spec fn Record.has_sound_pages(self) -> Bool {
 // changed.
 pub spec fn Record.is_faithful(self) -> Bool {
   opaque
-  every i, page in @pages {
-    archive.is_written_from(page, @changes_on(i), @name_before(i))
-  }
+  are_faithful_pages(@pages, @history)
 }
-
-spec fn Record.changes_on(self, page: Int) -> [Change] {
-  @history[(@pages.get(page - 1)?.end else 0)..@pages[page].end]
-}
-
-spec fn Record.name_before(self, page: Int) -> FileName? { @pages.get(page - 1)?.name }
 
 // The pages were sealed in turn from the start of this history.
 pub spec fn are_pages_of(pages: [Page], history: [Change]) -> Bool {
+  (every i, page in pages { start_of(pages, i) < page.end <= history.size })
+    and are_sound_pages(pages, history)
+    and are_faithful_pages(pages, history)
+}
+
+spec fn are_sound_pages(pages: [Page], history: [Change]) -> Bool {
   every i, page in pages {
-    start = pages.get(i - 1)?.end else 0
-    previous = pages.get(i - 1)?.name
-    start < page.end <= history.size
-      and archive.is_written_from(page, history[start..page.end], previous)
-      and archive.is_sound(page, i + 1, history[page.end - 1], previous)
+    archive.is_sound(page, i + 1, history[page.end - 1], name_before(pages, i))
   }
 }
+
+spec fn are_faithful_pages(pages: [Page], history: [Change]) -> Bool {
+  every i, page in pages {
+    archive.is_written_from(page, changes_on(pages, i, history), name_before(pages, i))
+  }
+}
+
+// The position in the history at which a page starts, which is where the page before it ends.
+spec fn start_of(pages: [Page], page: Int) -> Int { pages.get(page - 1)?.end else 0 }
+
+spec fn changes_on(pages: [Page], page: Int, history: [Change]) -> [Change] {
+  history[start_of(pages, page)..pages[page].end]
+}
+
+spec fn name_before(pages: [Page], page: Int) -> FileName? { pages.get(page - 1)?.name }

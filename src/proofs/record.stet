@@ -8,14 +8,14 @@ proof fn sealed_change_is_on_a_page(record: Record, at: Int, page: Int) {
   decreases page
   claim any sealed in record.pages { markup.has_part(sealed.xml, markup.item(record.history[at])) }
 
-  start = record.pages.get(page - 1)?.end else 0
+  start = start_of(record.pages, page)
   if at < start {
     sealed_change_is_on_a_page(record, at, page - 1)
   } else {
     archive.page_has(
       record.pages[page],
-      record.changes_on(page),
-      record.name_before(page),
+      changes_on(record.pages, page, record.history),
+      name_before(record.pages, page),
       at - start,
     )
   }
