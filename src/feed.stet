@@ -70,13 +70,21 @@ fn split_url(text: Str) -> (Iri, FileName)? {
     folder + file_name == text and text.bytes.ends_with("/" + file_name)
   }
 
-  // This takes any host, which is checked below along with the rest of the folder.
-  parts = try Url.raw_parts(text)
-  if not iri.is_web_scheme(try parts.scheme) or parts.path.is_empty() { return none }
-  if parts.query is not none or parts.fragment is not none { return none }
+  if not is_plain_web_url(text) { return none }
 
   (folder, file_name) = text.cut_last('/')
   (try Iri.of("{folder}/"), try FileName.of(try file_name))
+}
+
+// It's http or https, with a path and no query or fragment. Any port has at most five digits and is
+// at most 65535, unlike a link's. The host and the path's characters are left to `Iri`.
+fn is_plain_web_url(text: Str) -> Bool {
+  parts = Url.raw_parts(text) else return false  // This is what refuses a longer or larger port.
+  parts.scheme is some(scheme)
+    and iri.is_web_scheme(scheme)
+    and not parts.path.is_empty()
+    and parts.query is none
+    and parts.fragment is none
 }
 
 pub spec fn is_valid_feed(feed: Feed) -> Bool {

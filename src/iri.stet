@@ -1,10 +1,10 @@
-// Which texts count as an absolute IRI. Any character outside ASCII may go where a name's may.
+// Which texts count as an absolute IRI.
 
 import addr
 import url
 
-// RFC 3986's unreserved characters and sub-delimiters.
-const name_bytes = ascii_set_where(c => c.is_letter() or c.is_digit() or "-._~!$&'()*+,;=".has(c))
+// RFC 3986's unreserved characters and sub-delimiters, which need no escape.
+const bare_bytes = ascii_set_where(c => c.is_letter() or c.is_digit() or "-._~!$&'()*+,;=".has(c))
 const scheme_bytes = ascii_set_where(c => c.is_letter() or c.is_digit() or "+-.".has(c))
 
 // Neither check covers the other. url.parse lets through what browsers write, such as "|" in a
@@ -32,9 +32,9 @@ fn follows_grammar(text: Str) -> Bool {
 
   is_scheme(scheme)
     and not (is_web_scheme(scheme) and host.is_empty())
-    and is_name(path, also: ":@/")
-    and is_name(query else "", also: ":@/?")
-    and is_name(fragment else "", also: ":@/?")
+    and is_component(path, also: ":@/")
+    and is_component(query else "", also: ":@/?")
+    and is_component(fragment else "", also: ":@/?")
 }
 
 // Returns the authority, which is empty if there's none, and the path that follows it.
@@ -47,14 +47,14 @@ fn split_hierarchy(hierarchy: Str) -> (Str, Str) {
 // Returns none if any part of the authority is invalid.
 fn host_of(authority: Str) -> Str? {
   (before, after) = authority.cut('@')
-  if after is not none and not is_name(before, also: ":") { return none }
+  if after is not none and not is_component(before, also: ":") { return none }
 
   address = after else before
   (host, port) = if address.ends_with("]") { (address, none) } else { address.cut_last(':') }
   if not (port else "").bytes.all(byte => byte.is_digit()) { return none }
 
-  // An IPv4 address is a valid name too.
-  if is_name(host) or is_ip_literal(host) { host } else { none }
+  // An IPv4 address passes the same check as a domain.
+  if is_component(host) or is_ip_literal(host) { host } else { none }
 }
 
 // An IPv6 address in brackets, or one of a future version, as in "[v1.a]".
@@ -67,7 +67,7 @@ fn is_ip_literal(host: Str) -> Bool {
   not version.is_empty()
     and version.bytes.all(byte => byte.to_digit(16) is not none)
     and not address.is_empty()
-    and address.bytes.all(byte => name_bytes.has(byte) or byte == ':')
+    and address.bytes.all(byte => bare_bytes.has(byte) or byte == ':')
 }
 
 fn is_scheme(text: Str) -> Bool {
@@ -76,8 +76,9 @@ fn is_scheme(text: Str) -> Bool {
     and text.bytes.all(byte => scheme_bytes.has(byte))
 }
 
-// It has only a name's characters, percent escapes and the characters in `also`.
-fn is_name(text: Str, also: Str = "") -> Bool {
-  text.bytes.all(byte => byte >= 128 or name_bytes.has(byte) or byte == '%' or also.bytes.has(byte))
+// The rule for a user, a host, a path, a query and a fragment, which differ only in what they
+// `also` allow. Each may have percent escapes, `bare_bytes` and any character outside ASCII.
+fn is_component(text: Str, also: Str = "") -> Bool {
+  text.bytes.all(byte => byte >= 128 or bare_bytes.has(byte) or byte == '%' or also.bytes.has(byte))
     and text.bytes.percent_decode() is not none
 }
