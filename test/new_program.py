@@ -15,8 +15,8 @@ import time
 from pathlib import Path
 from xml.etree import ElementTree
 
-ATOM = "{http://www.w3.org/2005/Atom}"
-REMOVAL = "{http://purl.org/atompub/tombstones/1.0}deleted-entry"
+from support.pages import ATOM, links_of, read_feed, read_page
+
 PACKAGE = Path.cwd()
 DEMO_IDS = {f"tag:example.com,2027:news/{number}" for number in range(1, 6)}
 
@@ -139,7 +139,9 @@ def check_renaming(program, site):
 
     after = files_in(site)
     assert titles_in(site) == [["Tide tables 2.2", "Tide tables 2.1", *current], sealed, current]
-    assert link_back(after.pop("public/all.atom")) == link_back(before["public/feed.xml"])
+    renamed, old = (links_of(read_page(site / "public" / name)) for name in ["all.atom", "feed.xml"])
+    assert renamed["prev-archive"] == old["prev-archive"]
+    del after["public/all.atom"]
     assert after == before, "another file has changed"
 
 
@@ -178,7 +180,7 @@ def check_example_loses_nothing(program, folder, file_name):
         is_accepted = refusal(site, example) is None
         is_new = record == current == "lost"
         if is_accepted and not is_new:
-            assert ids_reached(site, file_name) == DEMO_IDS, f"{example.name} lost entries in {site.name}"
+            assert set(read_feed(site / "public", file_name)) == DEMO_IDS, f"{example.name} lost entries in {site.name}"
 
         assert is_accepted == (record == "whole" or is_new), f"{example.name} in {site.name}"
 
@@ -193,33 +195,15 @@ def check_release_job_loses_nothing(program, folder, file_name):
             assert is_accepted == (sealed == current == "whole"), f"{job.name} in {site.name}"
             if is_accepted:
                 expected.add(f"tag:example.com,2027:news/tides-{version}")
-                assert ids_reached(site, file_name) == expected, f"{job.name} lost entries in {site.name}"
+                assert set(read_feed(site / "public", file_name)) == expected, f"{job.name} lost entries in {site.name}"
 
         # Saying that the feed is new never replaces a page.
         is_accepted = refusal(site, jobs["2.1"], new_feed_flag()) is None
         assert is_accepted == (current == "lost"), f"a new feed in {site.name}"
 
 
-def ids_reached(site, name):
-    """Returns the id of each entry and notice that a reader finds by following the links."""
-    ids = set()
-    while name:
-        xml = (site / "public" / name).read_bytes()
-        page = ElementTree.fromstring(xml)
-        ids |= {entry.findtext(ATOM + "id") for entry in page.findall(ATOM + "entry")}
-        ids |= {notice.get("ref") for notice in page.findall(REMOVAL)}
-        name = link_back(xml)
-
-    return ids
-
-
 def new_feed_flag():
     return from_readme(r"run the job once with `([^`]*)`")[0]
-
-
-def link_back(xml):
-    link = ElementTree.fromstring(xml).find(f"{ATOM}link[@rel='prev-archive']")
-    return None if link is None else link.get("href").split("/")[-1]
 
 
 def titles_in(site):

@@ -4,13 +4,10 @@
 import json
 import subprocess
 import tempfile
-from datetime import datetime
 from pathlib import Path
-from xml.etree import ElementTree
 
-ATOM = "{http://www.w3.org/2005/Atom}"
-REMOVAL = "{http://purl.org/atompub/tombstones/1.0}deleted-entry"
-ARCHIVE = "{http://purl.org/syndication/history/1.0}archive"
+from support.pages import read_feed
+
 WHITE_SPACE = " \t\n\r"
 AWKWARD = ["</entry><entry>", "a & b &amp; &#0;", "]]><!--", "\"'", " a\tb\nc ", "\x7f\x85\u2028\ufffd 雪 🚢"]
 
@@ -22,35 +19,6 @@ def post(number, text):
 
 def as_published(post):
     return post["title"].strip(WHITE_SPACE), post["html"], [tag.strip(WHITE_SPACE) for tag in post["tags"]]
-
-
-def read_feed(folder):
-    """Returns each id's latest time and content, by following the links."""
-    latest, name = {}, "feed.xml"
-    while name:
-        page = ElementTree.parse(folder / name).getroot()
-        links = {link.get("rel"): link.get("href").split("/")[-1] for link in page.findall(ATOM + "link")}
-        assert page.tag == ATOM + "feed" and links["self"] == name
-        assert all(len(page.findall(ATOM + tag)) == 1 for tag in ["id", "title", "updated", "author"])
-        assert (page.find(ARCHIVE) is not None) == (name != "feed.xml") == ("current" in links)
-
-        items = [(notice.get("ref"), notice.get("when"), None) for notice in page.findall(REMOVAL)]
-        for entry in page.findall(ATOM + "entry"):
-            tags = [category.get("term") for category in entry.findall(ATOM + "category")]
-            content = (entry.findtext(ATOM + "title"), entry.findtext(ATOM + "content"), tags)
-            items.append((entry.findtext(ATOM + "id"), entry.findtext(ATOM + "updated"), content))
-
-        for key, text, content in items:
-            updated = datetime.strptime(text, "%Y-%m-%dT%H:%M:%SZ")
-            assert text <= page.findtext(ATOM + "updated")
-            if key in latest:
-                assert updated < latest[key][0], "an older page has an older version"
-            else:
-                latest[key] = (updated, content)
-
-        name = links.get("prev-archive")
-
-    return latest
 
 
 def publish(demo, site, posts):
