@@ -1,0 +1,45 @@
+"""A new program outside this project, which adds the package as README.md says."""
+
+import re
+import shlex
+import shutil
+import subprocess
+
+from support import readme
+from support.readme import PACKAGE
+
+
+class Program:
+    def __init__(self, folder):
+        self.folder = folder
+        self.builds = {}
+        subprocess.run(["stet", "new", folder.name, "tool", "empty"], cwd=folder.parent, check=True)
+
+        command = shlex.split(readme.find(r"`(stet add [^`]*)`"))
+        self.run(*[PACKAGE if word == "PATH/TO/THIS/FOLDER" else word for word in command])
+
+        limits = "limits src/main.stet\n"
+        before, after = (folder / "package.stet").read_text().split(limits)
+        access = readme.find(r"`(may [^`]*)`")
+        (folder / "package.stet").write_text(f"{before}{limits}  {access}\n{after}")
+
+    def run(self, *command):
+        subprocess.run(command, cwd=self.folder, check=True)
+
+    def build(self, source, file_name="feed.xml"):
+        """Builds an example with its feed under this name, once, and returns the executable."""
+        source = source.replace("https://example.com/feed.xml", f"https://example.com/{file_name}")
+        if source not in self.builds:
+            self.builds[source] = self.folder / f"tmp/example-{len(self.builds)}"
+            (self.folder / "src/main.stet").write_text(source)
+            self.run("stet", "build", "-o", self.builds[source])
+
+        return self.builds[source]
+
+    def run_interface_tests(self):
+        """Runs all of tests/ as the program's own, on the package that it added."""
+        shutil.copytree(PACKAGE / "tests", self.folder / "tests")
+        for path in (self.folder / "tests").rglob("*.tests"):
+            path.write_text(re.sub(r"(?m)^import stablefeed\b", "import feeds/stablefeed", path.read_text()))
+
+        self.run("stet", "test", "tests")
