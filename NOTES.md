@@ -18,7 +18,7 @@
 
 ## Other rules
 ### Entries
-- An entry's content is every field but its id, and includes the order of its authors.
+- An entry's content is every field but its id.
 - `changed` lists its ids by published time and then by id, and `removed` by id. Ids sort as text, so `urn:10` comes before `urn:9`.
 - Ids are compared as they're spelled, as Atom requires.
 - An id or a link that only browsers would take, such as one with `|` in its path, is accepted so long as its host and port are ordinary ones. So `myapp://post/a|b` is accepted, and `myapp://12/a|b` isn't.
@@ -38,7 +38,7 @@
 
 ### The feed
 - The feed's URL is http or https, with no query or fragment. It may have any host that a link may, but a port is at most five digits and at most 65535. It ends in a file name of letters, digits, dots, hyphens and underscores, which doesn't begin with a dot and isn't a sealed page's.
-- A feed may change anything but its id. Sealed pages keep their old title, author and names. Their links are relative, so they survive a move to a new host or folder.
+- A feed may change anything but its id. Sealed pages keep their old title, author and names. Their links are relative, so they survive a move to a new host or folder. If the file name changes, their links to the current page need a redirect from the old one.
 
 ### Refusals and damage
 - Of several faults, a run reports the first in this order: the feed, each entry in turn, the time of the run, and the record.

@@ -14,7 +14,7 @@ from support.program import Program
 from support.sites import Sites
 
 with tempfile.TemporaryDirectory() as temporary:
-    program = Program(Path(temporary) / "program")
+    program = Program(Path(temporary))
     sites = Sites(Path(temporary))
     first_example.check(program, sites)
     release_job.check(program, sites)

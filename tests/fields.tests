@@ -93,7 +93,7 @@ fn without_ends(given: Str) -> Text {
   rest
 }
 
-// An entry as README.md says that it's kept.
+// An entry as README.md says that it's tidied.
 fn tidied(entry: Entry) -> Entry {
   Entry {
     ..entry,

@@ -10,18 +10,17 @@ from support.readme import PACKAGE
 
 
 class Program:
-    def __init__(self, folder):
-        self.folder = folder
+    def __init__(self, parent):
+        commands = readme.find(r"```sh\n(.*?)```")
+        script = commands.replace("PATH/TO/THIS/FOLDER", shlex.quote(str(PACKAGE)))
+        subprocess.run(["sh", "-ec", script], cwd=parent, check=True)
+        self.folder = parent / readme.find(r"(?m)^cd (\w+)$", commands)
         self.builds = {}
-        subprocess.run(["stet", "new", folder.name, "tool", "empty"], cwd=folder.parent, check=True)
-
-        command = shlex.split(readme.find(r"`(stet add [^`]*)`"))
-        self.run(*[PACKAGE if word == "PATH/TO/THIS/FOLDER" else word for word in command])
 
         limits = "limits src/main.stet\n"
-        before, after = (folder / "package.stet").read_text().split(limits)
+        before, after = (self.folder / "package.stet").read_text().split(limits)
         access = readme.find(r"`(may [^`]*)`")
-        (folder / "package.stet").write_text(f"{before}{limits}  {access}\n{after}")
+        (self.folder / "package.stet").write_text(f"{before}{limits}  {access}\n{after}")
 
     def run(self, *command):
         subprocess.run(command, cwd=self.folder, check=True)

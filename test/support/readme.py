@@ -21,4 +21,4 @@ def examples_under(*headings):
     return [find(r"```stet\n(.*?)```", section) for section in sections]
 
 
-FIRST_EXAMPLE, RELEASE_JOB = examples_under("stablefeed", "With no saved record")
+FIRST_EXAMPLE, RELEASE_JOB = examples_under("Publishing a feed", "Publishing with no saved record")
