@@ -3,7 +3,7 @@
 import stablefeed { Entry, Feed, HoldSeconds, publish, rebuild }
 import ./support/atom_parser { Page, Seen, read_page }
 import ./support/feed_reader { Reader }
-import ./support/site { minute, without_hold }
+import ./support/site { in_subfolder, minute, without_hold }
 
 // There are few of each, so that steps often undo one another.
 type Number = Int where 0 <= it <= 6
@@ -41,7 +41,7 @@ type Edit =
 data Run { edits: List<Edit>, clock: Minute, is_read: Bool }
 
 data World {
-  feed: Feed = without_hold(1),
+  feed: Feed = in_subfolder(without_hold(1)),
   entries: Map<Text, Entry> = Map(),
   record: Text? = none,
   sealed: Map<Text, Text> = Map(),

@@ -3,7 +3,7 @@
 import stablefeed { Entry, Feed, publish, rebuild }
 import ./support/atom_parser { Seen, read_page }
 import ./support/documents { current_of, sealed_of }
-import ./support/site { minute, news, post }
+import ./support/site { in_subfolder, minute, news, post }
 import ./support/spelling { spelled }
 
 const awkward: List<Text> = [
@@ -171,8 +171,14 @@ test "each awkward text reads back from every field" {
 }
 
 test "an empty text isn't taken for a missing one" {
-  entry = Entry { ..post(2, ""), summary: "", body: body_of("", each(false, true)) }
-  follow(Feed { ..news(), title: "", subtitle: "" }, entry)
+  entry = Entry {
+    ..post(2, ""),
+    published: minute(2),
+    summary: "",
+    body: body_of("", each(false, true)),
+  }
+
+  follow(Feed { ..in_subfolder(news()), title: "", subtitle: "" }, entry)
 }
 
 test "any text is either refused or reads back, apart from trimming and line ends" (title: Text) {

@@ -4,7 +4,7 @@ import stablefeed { Document, Entry, Feed, HoldSeconds, PageSize, Publication, p
 import ./support/atom_parser { read_page }
 import ./support/documents { layout, numbers_on }
 import ./support/feed_reader { Reader, after_reading }
-import ./support/site { january, news, post, posts, without_hold }
+import ./support/site { in_subfolder, january, news, post, posts, without_hold }
 
 // Returns the second run, which is the one that's saved.
 fn start_again(feed: Feed, stand_ins: [Entry], entries: [Entry], now: Moment) -> Publication {
@@ -25,7 +25,7 @@ fn counts_on(document: Document) -> (Int, Int) {
 }
 
 test "a new record that's started as README.md says brings subscribers up to date" {
-  feed = Feed { ..news(), page_size: each(1, 25), hold_seconds: each(0, 86_400) }
+  feed = Feed { ..in_subfolder(news()), page_size: each(1, 25), hold_seconds: each(0, 86_400) }
   lost = publish(feed, [post(1), post(2, "Secret"), post(3, "Secret"), post(4)], none, january(10))
   subscriber = after_reading(Reader {}, feed, lost)
 

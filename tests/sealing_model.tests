@@ -3,7 +3,7 @@
 
 import stablefeed { Feed, publish, rebuild }
 import ./support/documents { current_of, layout, sealed_of }
-import ./support/site { news, post }
+import ./support/site { in_subfolder, news, post }
 
 type Number = Int where 0 <= it <= 30
 type Seconds = Int where 0 <= it <= 6
@@ -68,7 +68,7 @@ test "every page has what the model puts on it" (runs: Runs) {
     model.change(run, "Title {i}", clock)
     model.seal(run.page_size, run.hold_seconds)
 
-    feed = Feed { ..news(), page_size: run.page_size, hold_seconds: run.hold_seconds }
+    feed = Feed { ..in_subfolder(news()), page_size: run.page_size, hold_seconds: run.hold_seconds }
     entries = model.titles.map((number, title) => post(number, title))
     output = publish(feed, entries, record, Moment.from_seconds(clock))
     expect layout(output) == (model.sealed + [model.current]).map(page => listed(page)).join(" | ")

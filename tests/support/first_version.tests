@@ -3,7 +3,7 @@
 // removal of post 2; and at minute 30 post 6, and a correction to post 1.
 
 import stablefeed { Entry, Feed, Publication, publish }
-import ./site { minute, without_hold }
+import ./site { in_subfolder, minute, without_hold }
 
 const kept_bytes: [u8] = embed "../golden/record.json"
 pub const kept: Text = kept_bytes.utf8_lossy()
@@ -13,9 +13,7 @@ pub fn kept_post(number: Int, title: Str = "Post") -> Entry {
 }
 
 // The feed of the last of those runs.
-pub fn kept_feed() -> Feed {
-  Feed { ..without_hold(2), url: "https://example.com/news/feed.xml" }
-}
+pub fn kept_feed() -> Feed { in_subfolder(without_hold(2)) }
 
 // The entries of the last of those runs.
 pub fn kept_entries() -> List<Entry> {

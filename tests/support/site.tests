@@ -12,6 +12,10 @@ pub fn with_hold(page_size: PageSize) -> Feed { Feed { ..news(), page_size } }
 
 pub fn without_hold(page_size: PageSize) -> Feed { Feed { ..news(), page_size, hold_seconds: 0 } }
 
+pub fn in_subfolder(feed: Feed) -> Feed {
+  Feed { ..feed, url: "https://example.com/news/feed.xml" }
+}
+
 // Midnight UTC on a day of January 2027. A day outside 1 to 31 runs on into the other months.
 pub fn january(day: Int) -> Moment {
   (time.parse("2027-01-01T00:00:00Z") else panic("that's a time")) + 24h * (day - 1)
