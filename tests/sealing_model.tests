@@ -62,7 +62,7 @@ fn listed(items: [Item]) -> Text {
 
 test "every page has what the model puts on it" (runs: Runs) {
   var model = Model {}, clock = 0
-  var record = publish(news(), [], none, Moment.epoch()).record
+  var record = publish(in_subfolder(news()), [], none, Moment.epoch()).record
   for i, run in runs {
     clock += run.wait
     model.change(run, "Title {i}", clock)
