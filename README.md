@@ -221,4 +221,5 @@ No real feed reader or Atom validator has been tried. The following are tested, 
 - Upgrading works as described above, on records and pages that earlier versions wrote.
 - The two runs that start a new record bring subscribers up to date, and leave no stand-in on any page.
 - The demo survives crashes and power cuts, with its record or without. With its record, it mends damaged pages.
-- Both examples work as they're printed here, in a new program. That's checked by slow/new_program.py, which has to be run by hand. With each of a site's files whole, cut short, empty or lost, neither replaces a current page with a new feed, and a refusal writes nothing.
+- A new program outside this project can add the package by the commands above, run both examples as they're printed with the access named above, and pass all of tests/. `stet test --scripts` checks that, by test/new_program.py.
+- With each of a site's files whole, cut short, empty or lost, neither example replaces a current page with a new feed, and a refusal writes nothing.

@@ -6,10 +6,17 @@ from support.sites import DEMO_IDS, FEED_NAMES, RECORD
 
 
 def check(program, sites):
+    check_as_shown(program)
     check_first_run(program, sites)
     check_lost_record(program, sites)
     for file_name in FEED_NAMES:
         check_loses_nothing(program, sites, file_name)
+
+
+def check_as_shown(program):
+    (program.folder / "src/main.stet").write_text(FIRST_EXAMPLE)
+    program.run("stet", "run")
+    assert (program.folder / RECORD).exists() and (program.folder / "public/feed.xml").exists()
 
 
 def check_first_run(program, sites):

@@ -1,28 +1,44 @@
-"""A folder in which README.md's examples are built."""
+"""A new program outside this project, which adds the package as README.md says."""
 
+import re
+import shlex
+import shutil
 import subprocess
+
+from support import readme
+from support.readme import PACKAGE
 
 
 class Program:
-    def __init__(self, folder, package_name):
-        """`package_name` is what the package is imported as from this folder."""
-        self.folder = folder
-        self.package_name = package_name
+    def __init__(self, parent):
+        commands = readme.find(r"```sh\n(.*?)```")
+        script = commands.replace("PATH/TO/THIS/FOLDER", shlex.quote(str(PACKAGE)))
+        subprocess.run(["sh", "-ec", script], cwd=parent, check=True)
+        self.folder = parent / readme.find(r"(?m)^cd (\w+)$", commands)
         self.builds = {}
+
+        limits = "limits src/main.stet\n"
+        before, after = (self.folder / "package.stet").read_text().split(limits)
+        access = readme.find(r"`(may [^`]*)`")
+        (self.folder / "package.stet").write_text(f"{before}{limits}  {access}\n{after}")
 
     def run(self, *command):
         subprocess.run(command, cwd=self.folder, check=True)
-
-    def write_main(self, source):
-        (self.folder / "src").mkdir(exist_ok=True)
-        (self.folder / "src/main.stet").write_text(source.replace("feeds/stablefeed", self.package_name))
 
     def build(self, source, file_name="feed.xml"):
         """Builds an example with its feed under this name, once, and returns the executable."""
         source = source.replace("https://example.com/feed.xml", f"https://example.com/{file_name}")
         if source not in self.builds:
             self.builds[source] = self.folder / f"tmp/example-{len(self.builds)}"
-            self.write_main(source)
-            self.run("stet", "build", "src/main.stet", "-o", self.builds[source])
+            (self.folder / "src/main.stet").write_text(source)
+            self.run("stet", "build", "-o", self.builds[source])
 
         return self.builds[source]
+
+    def run_interface_tests(self):
+        """Runs all of tests/ as the program's own, on the package that it added."""
+        shutil.copytree(PACKAGE / "tests", self.folder / "tests")
+        for path in (self.folder / "tests").rglob("*.tests"):
+            path.write_text(re.sub(r"(?m)^import stablefeed\b", "import feeds/stablefeed", path.read_text()))
+
+        self.run("stet", "test", "tests")
