@@ -1,5 +1,6 @@
 """Checks of README.md's first example, which keeps a record."""
 
+from support import readme
 from support.pages import ATOM, read_page
 from support.readme import FIRST_EXAMPLE
 from support.sites import DEMO_IDS, FEED_NAMES, RECORD
@@ -14,9 +15,11 @@ def check(program, sites):
 
 
 def check_as_shown(program):
-    (program.folder / "src/main.stet").write_text(FIRST_EXAMPLE)
-    program.run("stet", "run")
-    assert (program.folder / RECORD).exists() and (program.folder / "public/feed.xml").exists()
+    command, *written = readme.find(r"Now `([^`]*)` writes (\S+), which you serve, and (\S+), which you keep")
+    program.main.write_text(FIRST_EXAMPLE)
+    program.run("sh", "-ec", command)
+    assert written == ["public/feed.xml", RECORD], written
+    assert all((program.folder / name).exists() for name in written), f"`{command}` didn't write {written}"
 
 
 def check_first_run(program, sites):

@@ -15,12 +15,15 @@ class Program:
         script = commands.replace("PATH/TO/THIS/FOLDER", shlex.quote(str(PACKAGE)))
         subprocess.run(["sh", "-ec", script], cwd=parent, check=True)
         self.folder = parent / readme.find(r"(?m)^cd (\w+)$", commands)
+        self.main = self.folder / readme.find(r"Then put this in (\S+):")
         self.builds = {}
 
-        limits = "limits src/main.stet\n"
-        before, after = (self.folder / "package.stet").read_text().split(limits)
+        settings = self.folder / readme.find(r"In (\S+), add the line")
         access = readme.find(r"`(may [^`]*)`")
-        (self.folder / "package.stet").write_text(f"{before}{limits}  {access}\n{after}")
+        limits = readme.find(r"under `([^`]*)`, indented by two spaces")
+        before, found, after = settings.read_text().partition(f"\n{limits}\n")
+        assert found, f"{settings.name} has no line `{limits}`"
+        settings.write_text(f"{before}{found}  {access}\n{after}")
 
     def run(self, *command):
         subprocess.run(command, cwd=self.folder, check=True)
@@ -30,7 +33,7 @@ class Program:
         source = source.replace("https://example.com/feed.xml", f"https://example.com/{file_name}")
         if source not in self.builds:
             self.builds[source] = self.folder / f"tmp/example-{len(self.builds)}"
-            (self.folder / "src/main.stet").write_text(source)
+            self.main.write_text(source)
             self.run("stet", "build", "-o", self.builds[source])
 
         return self.builds[source]

@@ -8,7 +8,7 @@ TEXT = (PACKAGE / "README.md").read_text()
 
 
 def find(pattern, text=TEXT):
-    """Returns the group in the pattern's only match."""
+    """Returns the group, or the groups, in the pattern's only match."""
     found = re.findall(pattern, text, re.DOTALL)
     assert len(found) == 1, f"README.md should have one of {pattern}, and has {found}"
     return found[0]
